@@ -1,0 +1,42 @@
+// The names that entries use for one another, and what can be wrong with them.
+
+// Ids are compared exactly. That's safe because one that matches nothing is refused.
+pub type Id = Text
+  where is_id(it), "must be a name, with no semicolon, control character or space at either end"
+
+fn is_id(text: Str) -> Bool {
+  not text.is_empty()
+    and text == text.trim()
+    and not text.has(';')
+    and not text.chars.any(c => c.is_unsafe_to_print())
+}
+
+pub type Subject = category | schedule | item | event | hold
+
+// Why the entry with this id can't be used.
+pub data Problem { subject: Subject, id: Id, fault: Fault }
+
+pub type Fault = listed_twice | unknown(Subject, Id) | circular
+
+Problem is Shown {
+  fn text(self) -> Text {
+    complaint = match @fault {
+      :listed_twice => "is listed twice"
+      :unknown(subject, id) => "names {subject.name} {id}, which isn't listed"
+      :circular => "leads back to itself"
+    }
+
+    "{@subject.name} {@id} {complaint}"
+  }
+}
+
+// Returns the position of each id, and fails if one is repeated.
+pub fn positions_of(subject: Subject, ids: [Id]) -> Map<Id, Size> {
+  var positions = Map<Id, Size>()
+  for position, id in ids {
+    if positions.has(id) { fail Problem { subject, id, fault: :listed_twice } }
+    positions[id] = position
+  }
+
+  positions
+}
