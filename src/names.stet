@@ -16,7 +16,12 @@ pub type Subject = category | schedule | item | event | hold
 // Why the entry with this id can't be used.
 pub data Problem { subject: Subject, id: Id, fault: Fault }
 
-pub type Fault = listed_twice | unknown(Subject, Id) | circular
+pub type Fault =
+  | listed_twice
+  | unknown(Subject, Id)
+  | circular
+  | undated
+  | rival_correction(Id)  // This other event corrects the same one.
 
 Problem is Shown {
   fn text(self) -> Text {
@@ -24,6 +29,8 @@ Problem is Shown {
       :listed_twice => "is listed twice"
       :unknown(subject, id) => "names {subject.name} {id}, which isn't listed"
       :circular => "leads back to itself"
+      :undated => "has no date, and withdraws no other event"
+      :rival_correction(rival) => "corrects the same event as {rival}, so correct {rival} instead"
     }
 
     "{@subject.name} {@id} {complaint}"

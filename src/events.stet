@@ -1,0 +1,153 @@
+// Trigger events, and which of them count once they've been corrected.
+import time { Date }
+import ./matters { Milestone }
+import ./names { Id, Problem }
+import ./outline { Link }
+
+// An event that corrects another replaces it entirely. One with no date just withdraws it.
+pub data Event { id: Id, milestone: Milestone, date: Date?, corrects: Id? = none }
+
+// The event that a period is counted from.
+pub data Occurrence { event: Id, date: Date, corrects: Id? }
+
+// An event that would have counted if it hadn't been corrected.
+pub data SetAside { event: Id, corrected_by: Id }
+
+// Whether an event says when the milestone was reached, and hasn't been corrected.
+pub spec fn reports(events: [Event], event: Event, milestone: Milestone) -> Bool {
+  event.milestone == milestone
+    and event.date is not none
+    and every other in events { other.corrects != some(event.id) }
+}
+
+// Whether `found` is the latest report of the milestone, or is none because there's no report.
+pub spec fn is_latest(events: [Event], milestone: Milestone, found: Occurrence?) -> Bool {
+  if found is some(latest) {
+    (any event in events {
+      reports(events, event, milestone)
+        and event.id == latest.event
+        and event.date == some(latest.date)
+    })
+      and every event in events {
+        if reports(events, event, milestone) and event.date is some(date) {
+          time.epoch_day(date) <= time.epoch_day(latest.date)
+        }
+      }
+  } else {
+    every event in events { not reports(events, event, milestone) }
+  }
+}
+
+pub type EventLog {
+  pub readonly events: List<Event>,
+  occurrences: Map<Milestone, Occurrence>,
+  set_aside: Map<Milestone, List<SetAside>>,
+}
+  claim every milestone: Milestone { is_latest(@events, milestone, @occurrences.get(milestone)) }
+
+pub fn EventLog.new(take events: List<Event>) -> EventLog fails Problem {
+  claim if succeeds { result.events == old events }
+
+  corrections = checked_corrections(events)
+  occurrences = latest_occurrences(events)
+  set_aside = list_set_aside(events, corrections, occurrences)
+  EventLog { events, occurrences, set_aside }
+}
+
+// A milestone can be reached more than once, as when a contract is revived. The latest counts.
+pub fn EventLog.latest(self, milestone: Milestone) -> Occurrence? {
+  claim is_latest(@events, milestone, result)
+
+  @occurrences.get(milestone)
+}
+
+// Lists the corrections that made the milestone earlier or undid it, apart from `latest` itself.
+pub fn EventLog.set_aside_for(self, milestone: Milestone) -> List<SetAside> {
+  @set_aside.get(milestone) else []
+}
+
+// Returns the id of each corrected event, with the id of its correction.
+fn checked_corrections(events: [Event]) -> Map<Id, Id> fails Problem {
+  // Corrections in a circle would all cancel each other, and an earlier date might then count.
+  _ = outline.arrange(:event, events.map(event => Link { id: event.id, parent: event.corrects }))
+
+  var corrections = Map<Id, Id>()
+  for event in events {
+    if event.corrects is some(corrected) {
+      if corrections.get(corrected) is some(rival) {
+        fail Problem { subject: :event, id: event.id, fault: :rival_correction(rival) }
+      }
+
+      corrections[corrected] = event.id
+    } else if event.date is none {
+      fail Problem { subject: :event, id: event.id, fault: :undated }
+    }
+  }
+
+  corrections
+}
+
+fn corrected_ids(events: [Event]) -> Set<Id> {
+  claim every id: Id {
+    result.has(id) == any event in events { event.corrects == some(id) }
+  }
+
+  var ids = Set<Id>()
+  for event in events {
+    if event.corrects is some(id) { ids.add(id) }
+  }
+
+  ids
+}
+
+fn latest_occurrences(events: [Event]) -> Map<Milestone, Occurrence> {
+  claim every milestone: Milestone { is_latest(events, milestone, result.get(milestone)) }
+
+  corrected = corrected_ids(events)
+  var found = Map<Milestone, Occurrence>()
+  for at, event in events {
+    invariant every milestone, latest in found {
+      any earlier in events[..at] {
+        reports(events, earlier, milestone)
+          and earlier.id == latest.event
+          and earlier.date == some(latest.date)
+      }
+    }
+
+    invariant every earlier in events[..at] {
+      if reports(events, earlier, earlier.milestone) and earlier.date is some(date) {
+        found.get(earlier.milestone) is some(latest)
+          and time.epoch_day(date) <= time.epoch_day(latest.date)
+      }
+    }
+
+    date = event.date else continue
+    if corrected.has(event.id) or not is_later(date, found.get(event.milestone)) { continue }
+    found[event.milestone] = Occurrence { event: event.id, date, corrects: event.corrects }
+  }
+
+  found
+}
+
+fn is_later(date: Date, than: Occurrence?) -> Bool {
+  other = than else return true
+  date.day_number() > other.date.day_number()
+}
+
+fn list_set_aside(
+  events: [Event],
+  corrections: Map<Id, Id>,
+  occurrences: Map<Milestone, Occurrence>,
+) -> Map<Milestone, List<SetAside>> {
+  var lists = Map<Milestone, List<SetAside>>()
+  for event in events {
+    corrected_by = corrections.get(event.id) else continue
+    date = event.date else continue
+    counted = occurrences.get(event.milestone)
+    if is_later(date, counted) and counted?.event != corrected_by {
+      lists.get_or_insert(event.milestone, []).push(SetAside { event: event.id, corrected_by })
+    }
+  }
+
+  lists
+}
