@@ -1,6 +1,8 @@
 // Short ways to write the values that tests need.
 import time { Date }
+import ./calendar { Period }
 import ./events { Event }
+import ./file_plan { Category, Schedule, Trigger }
 import ./matters { Matter, Milestone, Phrase }
 import ./names { Id }
 
@@ -15,4 +17,16 @@ pub fn ending(of: Str) -> Milestone { Milestone { matter: matter(of), action: ph
 // An event that says when a matter ended. An empty `on` or `corrects` means none.
 pub fn ended(id: Str, of: Str, on: Str, corrects: Str = "") -> Event {
   Event { id, milestone: ending(of), date: Date.parse(on), corrects: Id.of(corrects) }
+}
+
+pub fn category(id: Str, parent: Str = "") -> Category { Category { id, parent: Id.of(parent) } }
+
+pub fn schedule(id: Str, under: Str, keep: Str, after: Str) -> Schedule {
+  trigger = Trigger.read(after) else panic("a test has a bad trigger")
+  period = Period.read(keep) else panic("a test has a bad period")
+  Schedule { id, category: under, retention: :after(trigger, period) }
+}
+
+pub fn permanent(id: Str, under: Str) -> Schedule {
+  Schedule { id, category: under, retention: :permanent }
 }
