@@ -20,6 +20,7 @@ pub type Fault =
   | listed_twice
   | unknown(Subject, Id)
   | circular
+  | inside_record(Id)
   | undated
   | rival_correction(Id)  // This other event corrects the same one.
 
@@ -29,6 +30,7 @@ Problem is Shown {
       :listed_twice => "is listed twice"
       :unknown(subject, id) => "names {subject.name} {id}, which isn't listed"
       :circular => "leads back to itself"
+      :inside_record(record) => "is inside {record}, which is a record and not a container"
       :undated => "has no date, and withdraws no other event"
       :rival_correction(rival) => "corrects the same event as {rival}, so correct {rival} instead"
     }

@@ -3,6 +3,7 @@ import time { Date }
 import ./calendar { Period }
 import ./events { Event }
 import ./file_plan { Category, Schedule, Trigger }
+import ./inventory { Filing, Item }
 import ./matters { Matter, Milestone, Phrase }
 import ./names { Id }
 
@@ -29,4 +30,19 @@ pub fn schedule(id: Str, under: Str, keep: Str, after: Str) -> Schedule {
 
 pub fn permanent(id: Str, under: Str) -> Schedule {
   Schedule { id, category: under, retention: :permanent }
+}
+
+pub fn box(id: Str, inside: Str = "") -> Item { Item { id, kind: :box, inside: Id.of(inside) } }
+
+// The categories and the matters are lists of words.
+pub fn filing(under: Str, about: Str = "", created: Str = "") -> Filing {
+  Filing {
+    categories: under.words().map(word => Id(word)),
+    matters: about.words().map(word => matter(word)),
+    created: Date.parse(created),
+  }
+}
+
+pub fn record(id: Str, inside: Str, under: Str, about: Str = "", created: Str = "") -> Item {
+  Item { id, kind: :record(filing(under, about, created)), inside: Id.of(inside) }
 }
