@@ -1,0 +1,149 @@
+// How long a record has to be kept, and why. A record has a term for each way in which a schedule
+// applies to it, and stays until all of them have ended.
+import time { Date }
+import ./calendar { End, Period }
+import ./events { EventLog, Occurrence, SetAside }
+import ./file_plan { FilePlan, Schedule }
+import ./inventory { Filing }
+import ./matters { Milestone }
+import ./names { Id }
+
+pub data Term { basis: Basis, end: End }
+
+pub type Basis =
+  | schedule(Schedule, filed_under: Id, Start)
+  | unscheduled(category: Id)  // Neither it nor any category above it has a schedule.
+  | unfiled
+  | empty_container
+
+// What a schedule's period is counted from.
+pub type Start =
+  | not_needed  // The schedule is permanent.
+  | creation(Date?)
+  | milestone(Milestone, Occurrence?, List<SetAside>)
+  | no_matter  // The record is about no matter of the trigger's kind.
+
+// Whether a period has yet to start, or to pass its last day.
+pub spec fn is_unexpired(period: Period, start: Date?, on: Date) -> Bool {
+  from = start else return true
+  every last: Date {
+    if period.ends_on(from, last) { time.epoch_day(on) <= time.epoch_day(last) }
+  }
+}
+
+// Whether one schedule keeps a record on a date.
+pub spec fn keeps(schedule: Schedule, filing: Filing, log: EventLog, on: Date) -> Bool {
+  match schedule.retention {
+    :permanent => true
+    :after(:created, period) => is_unexpired(period, filing.created, on)
+    :after(:event(kind, action), period) => (every matter in filing.matters { matter.kind != kind })
+      or any matter in filing.matters {
+        matter.kind == kind
+          and is_unexpired(period, log.latest(Milestone { matter, action })?.date, on)
+      }
+  }
+}
+
+// Whether being filed under one category keeps a record on a date.
+pub spec fn is_kept_under(
+  category: Id,
+  filing: Filing,
+  plan: FilePlan,
+  log: EventLog,
+  on: Date,
+) -> Bool {
+  (every schedule in plan.schedules { not plan.governs(schedule, category) })
+    or any schedule in plan.schedules {
+      plan.governs(schedule, category) and keeps(schedule, filing, log, on)
+    }
+}
+
+// Whether a record has to be kept on a date, leaving holds aside.
+pub spec fn is_retained(filing: Filing, plan: FilePlan, log: EventLog, on: Date) -> Bool {
+  filing.categories.size == 0
+    or any category in filing.categories { is_kept_under(category, filing, plan, log, on) }
+}
+
+pub spec fn any_lasts_to(terms: [Term], on: Date) -> Bool {
+  any term in terms { term.end.lasts_to(on) }
+}
+
+pub fn of_record(filing: Filing, plan: FilePlan, log: EventLog) -> List<Term> {
+  claim result.size > 0
+  claim every on: Date {
+    any_lasts_to(result, on) == is_retained(filing, plan, log, on)
+  }
+
+  if filing.categories.is_empty() { return [Term { basis: :unfiled, end: :undetermined }] }
+  var terms = List<Term>()
+  for at, category in filing.categories {
+    invariant at == 0 or terms.size > 0
+    invariant every on: Date {
+      any_lasts_to(terms, on)
+        == any done in filing.categories[..at] { is_kept_under(done, filing, plan, log, on) }
+    }
+
+    terms.append(of_category(category, filing, plan, log))
+  }
+
+  terms
+}
+
+fn of_category(category: Id, filing: Filing, plan: FilePlan, log: EventLog) -> List<Term> {
+  claim result.size > 0
+  claim every on: Date {
+    any_lasts_to(result, on) == is_kept_under(category, filing, plan, log, on)
+  }
+
+  schedules = plan.schedules_for(category)
+  if schedules.is_empty() {
+    return [Term { basis: :unscheduled(category), end: :undetermined }]
+  }
+
+  var terms = List<Term>()
+  for at, schedule in schedules {
+    invariant at == 0 or terms.size > 0
+    invariant every on: Date {
+      any_lasts_to(terms, on) == any done in schedules[..at] { keeps(done, filing, log, on) }
+    }
+
+    terms.append(of_schedule(schedule, category, filing, log))
+  }
+
+  terms
+}
+
+fn of_schedule(schedule: Schedule, category: Id, filing: Filing, log: EventLog) -> List<Term> {
+  claim result.size > 0
+  claim every on: Date { any_lasts_to(result, on) == keeps(schedule, filing, log, on) }
+
+  match schedule.retention {
+    :permanent => [Term { basis: :schedule(schedule, category, :not_needed), end: :forever }]
+    :after(:created, period) => [
+      Term {
+        basis: :schedule(schedule, category, :creation(filing.created)),
+        end: end_of(period, filing.created),
+      },
+    ]
+    :after(:event(kind, action), period) => {
+      matters = filing.matters.filter(matter => matter.kind == kind)
+      if matters.is_empty() {
+        return [Term { basis: :schedule(schedule, category, :no_matter), end: :undetermined }]
+      }
+
+      matters.map(matter => {
+        milestone = Milestone { matter, action }
+        latest = log.latest(milestone)
+        start = Start.milestone(milestone, latest, log.set_aside_for(milestone))
+        Term { basis: :schedule(schedule, category, start), end: end_of(period, latest?.date) }
+      })
+    }
+  }
+}
+
+fn end_of(period: Period, start: Date?) -> End {
+  claim every on: Date { result.lasts_to(on) == is_unexpired(period, start, on) }
+
+  from = start else return :undetermined
+  if period.last_day(from) is some(last) { :through(last) } else { :forever }
+}
