@@ -33,6 +33,22 @@ pub fn Forest.size(self) -> Size { @parents.size }
 
 pub fn Forest.is_leaf(self, node: Size) -> Bool { @lasts[node] == node }
 
+// Whether `highest` is the highest of the values in a node's subtree.
+pub spec fn Forest.has_highest(self, values: [Int], outer: Int, highest: Int) -> Bool {
+  (every inner, value in values {
+    if @is_within(inner, outer) { value <= highest }
+  }) and any inner, value in values { @is_within(inner, outer) and value == highest }
+}
+
+// Returns the highest value in each node's subtree.
+pub fn Forest.highest_values(self, values: [Int]) -> List<Int> {
+  require values.size == @parents.size
+  claim result.size == values.size
+  claim every outer, highest in result { @has_highest(values, outer, highest) }
+
+  highest_below(@parents, values)
+}
+
 spec fn is_outline(parents: [Size?]) -> Bool {
   every node, parent in parents {
     if parent is some(above) { descends(parents, node - 1, above) }
@@ -76,7 +92,7 @@ spec fn is_outline_up_to(parents: [Size?], end: Int) -> Bool {
   }
 }
 
-// Returns the highest value in each node's subtree.
+// Each node passes its highest value to its parent, starting with the last.
 fn highest_below(parents: [Size?], values: [Int]) -> List<Int> {
   require values.size == parents.size
   proved require every node, parent in parents {
