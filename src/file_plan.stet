@@ -1,6 +1,5 @@
 // The tree of categories, and the schedules that each one has or inherits.
 import ./calendar { Period }
-import ./forest { Forest }
 import ./marks { Marks }
 import ./matters { MatterKind, Phrase }
 import ./names { Id, Problem }
@@ -41,7 +40,8 @@ pub type FilePlan {
   pub readonly scheduled: Marks,  // The categories that have schedules of their own.
   own_schedules: List<List<Schedule>>,
 }
-  claim @own_schedules.size == @scheduled.is_marked.size
+  claim names.are_positions(@nodes, @ids)
+  claim @own_schedules.size == @ids.size and @scheduled.is_marked.size == @ids.size
   claim every node, own in @own_schedules {
     @scheduled.is_marked[node] == (own.size > 0)
       and (every schedule in own {
@@ -60,24 +60,24 @@ pub fn FilePlan.new(categories: [Category], take schedules: List<Schedule>) -> F
 
   tree =
     outline.arrange(:category, categories.map(each => Link { id: each.id, parent: each.parent }))
+  ids = List.filled_by(tree.forest.size(), node => categories[tree.rows[node]].id)
+  nodes = names.positions_of(:category, ids)
   _ = names.positions_of(:schedule, schedules.map(schedule => schedule.id))
 
   var own_schedules = List.filled(tree.forest.size(), List<Schedule>())
   for at, schedule in schedules {
     invariant own_schedules.size == tree.forest.size()
     invariant every node, own in own_schedules {
-      every listed in own {
-        schedules.has(listed) and tree.nodes.get(listed.category) == node
-      }
+      every listed in own { schedules.has(listed) and nodes.get(listed.category) == node }
     }
 
     invariant every done in schedules[..at] {
-      tree.nodes.get(done.category) is some(node)
+      nodes.get(done.category) is some(node)
         and node < own_schedules.size
         and own_schedules[node].has(done)
     }
 
-    node = tree.nodes.get(schedule.category) else fail Problem {
+    node = nodes.get(schedule.category) else fail Problem {
       subject: :schedule,
       id: schedule.id,
       fault: :unknown(:category, schedule.category),
@@ -88,14 +88,12 @@ pub fn FilePlan.new(categories: [Category], take schedules: List<Schedule>) -> F
 
   FilePlan {
     schedules,
-    ids: tree.rows.map(row => categories[row].id),
-    nodes: tree.nodes,
+    ids,
+    nodes,
     scheduled: Marks.new(tree.forest, own_schedules.map(own => own.size > 0)),
     own_schedules,
   }
 }
-
-pub fn FilePlan.tree(self) -> read Forest { @scheduled.tree }
 
 // Whether one category is the other, or is somewhere below it.
 pub spec fn FilePlan.is_under(self, inner: Id, outer: Id) -> Bool {

@@ -26,6 +26,7 @@ pub type Inventory {
   pub readonly nodes: Map<Id, Size>,
 }
   claim @items.size == @tree.parents.size
+  claim every id, node in @nodes { node < @items.size and @items[node].id == id }
 
 pub fn Inventory.new(listed: [Item]) -> Inventory fails Problem {
   arranged = outline.arrange(:item, listed.map(item => Link { id: item.id, parent: item.inside }))
@@ -37,5 +38,6 @@ pub fn Inventory.new(listed: [Item]) -> Inventory fails Problem {
     }
   }
 
-  Inventory { items, tree, nodes: take arranged.nodes }
+  nodes = names.positions_of(:item, items.map(item => item.id))
+  Inventory { items, tree, nodes }
 }

@@ -21,6 +21,8 @@ pub type Fault =
   | unknown(Subject, Id)
   | circular
   | inside_record(Id)
+  | selects_nothing
+  | lifted_before_placed
   | undated
   | rival_correction(Id)  // This other event corrects the same one.
 
@@ -31,6 +33,8 @@ Problem is Shown {
       :unknown(subject, id) => "names {subject.name} {id}, which isn't listed"
       :circular => "leads back to itself"
       :inside_record(record) => "is inside {record}, which is a record and not a container"
+      :selects_nothing => "names no item, category or matter"
+      :lifted_before_placed => "is lifted before it's placed"
       :undated => "has no date, and withdraws no other event"
       :rival_correction(rival) => "corrects the same event as {rival}, so correct {rival} instead"
     }
@@ -39,10 +43,19 @@ Problem is Shown {
   }
 }
 
+pub spec fn are_positions(positions: Map<Id, Size>, ids: [Id]) -> Bool {
+  (every position, id in ids { positions.get(id) == position })
+    and every id, position in positions { ids.get(position) == id }
+}
+
 // Returns the position of each id, and fails if one is repeated.
 pub fn positions_of(subject: Subject, ids: [Id]) -> Map<Id, Size> {
+  claim if succeeds { are_positions(result, ids) }
+
   var positions = Map<Id, Size>()
   for position, id in ids {
+    invariant are_positions(positions, ids[..position])
+
     if positions.has(id) { fail Problem { subject, id, fault: :listed_twice } }
     positions[id] = position
   }

@@ -4,13 +4,13 @@ import ./names { Id, Problem, Subject }
 
 pub data Link { id: Id, parent: Id? }
 
-// `rows` has each node's position among the links, and `nodes` has each id's node.
-pub data Outline { forest: Forest, rows: List<Size>, nodes: Map<Id, Size> }
+// `rows` has each node's position among the links.
+pub data Outline { forest: Forest, rows: List<Size> }
 
 // Entries with the same parent keep their order. This fails for a repeated id, an unknown parent or
 // a circle.
 pub fn arrange(subject: Subject, links: [Link]) -> Outline fails Problem {
-  var positions = names.positions_of(subject, links.map(link => link.id))
+  positions = names.positions_of(subject, links.map(link => link.id))
   var parent_rows = List<Size?>()
   for link in links {
     parent = link.parent else {
@@ -32,10 +32,9 @@ pub fn arrange(subject: Subject, links: [Link]) -> Outline fails Problem {
     fail Problem { subject, id: links[on_circle(parent_rows, stray)].id, fault: :circular }
   }
 
-  for node, row in rows { positions[links[row].id] = node }
   forest = Forest.of(rows.map(row => node_of_row[try parent_rows[row]]))
     else panic("a depth-first order is an outline")
-  Outline { forest, rows, nodes: positions }
+  Outline { forest, rows }
 }
 
 // Lists the rows that can be reached from a root, each before those below it.

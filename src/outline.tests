@@ -7,7 +7,6 @@ test "a child can be listed before its parent" {
   outline = arranged([("c", "a"), ("a", ""), ("z", ""), ("b", "a"), ("d", "c")])
   expect outline.rows == [1, 0, 4, 3, 2]
   expect outline.forest.parents == [none, 0, 1, 0, none]
-  expect outline.nodes.get("d") == 2
 }
 
 test "a repeated id or an unknown parent is refused" {
@@ -39,7 +38,7 @@ test "each entry keeps its parent, unless there's a circle" (parents: [Row?; 8])
   outline = arrange(:item, links)
   expect outline.rows.size == 8
   for node, row in outline.rows {
-    expect outline.nodes.get("n{row}") == node
+    expect outline.rows.find(row) == node
     expect outline.forest.parents[node].map(above => outline.rows[above]) == parents[row]
   }
 }
