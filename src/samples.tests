@@ -3,6 +3,7 @@ import time { Date }
 import ./calendar { Period }
 import ./events { Event }
 import ./file_plan { Category, Schedule, Trigger }
+import ./holds { Hold, Target }
 import ./inventory { Filing, Item }
 import ./matters { Matter, Milestone, Phrase }
 import ./names { Id }
@@ -45,4 +46,8 @@ pub fn filing(under: Str, about: Str = "", created: Str = "") -> Filing {
 
 pub fn record(id: Str, inside: Str, under: Str, about: Str = "", created: Str = "") -> Item {
   Item { id, kind: :record(filing(under, about, created)), inside: Id.of(inside) }
+}
+
+pub fn hold(id: Str, target: Target, placed: Str, lifted: Str = "") -> Hold {
+  Hold { id, targets: [target], placed: date(placed), lifted: Date.parse(lifted) }
 }
