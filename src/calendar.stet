@@ -65,6 +65,7 @@ pub type End =
 // An End as a number, so that a later one is larger. A date's rank is its day number.
 pub type Rank = Int
 
+pub const no_rank = -719_529         // The day before 0000-01-01, for what nothing has ever kept.
 const undetermined_rank = 2_932_897  // The day after 9999-12-31.
 
 pub fn End.rank(self) -> Rank {
@@ -73,6 +74,15 @@ pub fn End.rank(self) -> Rank {
     :undetermined => undetermined_rank
     :forever => undetermined_rank + 1
   }
+}
+
+pub fn End.of_rank(rank: Rank) -> End {
+  require no_rank < rank <= undetermined_rank + 1
+  claim result.rank() == rank
+
+  proof time.date_round_trip_from_day(rank)
+  if rank < undetermined_rank { return :through(Date.from_day_number(rank)) }
+  if rank == undetermined_rank { :undetermined } else { :forever }
 }
 
 // Whether something with this end still has to be kept on a date.

@@ -45,3 +45,5 @@ test "a period needs a whole number and a unit" {
 test "no date is later than an undetermined end, and forever is later still" {
   expect End.through(date("9999-12-31")).rank() < End.undetermined.rank() < End.forever.rank()
 }
+
+test "an end can be found from its rank" (end: End) { expect End.of_rank(end.rank()) == end }

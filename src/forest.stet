@@ -31,7 +31,21 @@ pub spec fn Forest.is_within(self, inner: Int, outer: Int) -> Bool {
 
 pub fn Forest.size(self) -> Size { @parents.size }
 
-pub fn Forest.is_leaf(self, node: Size) -> Bool { @lasts[node] == node }
+pub fn Forest.is_leaf(self, node: Size) -> Bool {
+  require node < @parents.size
+  claim result == every parent in @parents { parent != node }
+
+  // A node that has children is followed by the first of them.
+  prove if @lasts[node] > node {
+    descends(@parents, node + 1, node) and @parents[node + 1] == node
+  }
+
+  prove every child, parent in @parents {
+    if parent == node { descends(@parents, child, node) }
+  }
+
+  @lasts[node] == node
+}
 
 // Whether `highest` is the highest of the values in a node's subtree.
 pub spec fn Forest.has_highest(self, values: [Int], outer: Int, highest: Int) -> Bool {

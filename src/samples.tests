@@ -1,5 +1,6 @@
 // Short ways to write the values that tests need.
 import time { Date }
+import ./archive { Archive, Entries }
 import ./calendar { Period }
 import ./events { Event }
 import ./file_plan { Category, Schedule, Trigger }
@@ -50,4 +51,25 @@ pub fn record(id: Str, inside: Str, under: Str, about: Str = "", created: Str = 
 
 pub fn hold(id: Str, target: Target, placed: Str, lifted: Str = "") -> Hold {
   Hold { id, targets: [target], placed: date(placed), lifted: Date.parse(lifted) }
+}
+
+// An archive under a small file plan, in which "misc" has no schedule.
+pub fn office(items: [Item], events: [Event] = [], holds: [Hold] = []) -> Archive {
+  Archive.new(Entries {
+    categories: [
+      category("tax"),
+      category("vat", "tax"),
+      category("deals"),
+      category("deeds"),
+      category("misc"),
+    ],
+    schedules: [
+      schedule("T", "tax", "7 years", "created"),
+      schedule("C", "deals", "6 months", "contract ended"),
+      permanent("D", "deeds"),
+    ],
+    items,
+    events,
+    holds,
+  })
 }

@@ -1,0 +1,113 @@
+// All that an office has entered, checked and linked, with what follows from it on any date.
+import time { Date }
+import ./calendar { Rank, no_rank }
+import ./events { Event, EventLog }
+import ./file_plan { Category, FilePlan, Schedule }
+import ./holds { Hold, HoldRegister }
+import ./inventory { Inventory, Item }
+import ./names { Problem }
+import ./peaks { Peaks }
+import ./terms { Term }
+
+// Each list may be in any order.
+pub data Entries {
+  categories: List<Category>,
+  schedules: List<Schedule>,
+  items: List<Item>,
+  events: List<Event>,
+  holds: List<Hold>,
+}
+
+pub type Archive {
+  pub readonly plan: FilePlan,
+  pub readonly inventory: Inventory,
+  pub readonly log: EventLog,
+  pub readonly register: HoldRegister,
+  pub readonly own_terms: List<List<Term>>,  // Each item's, without those of its contents.
+  pub readonly retention: Peaks,  // Each item's value is the rank of its latest own term.
+}
+  claim @register.is_for(@plan)
+  claim @retention.tree == @inventory.tree and @own_terms.size == @inventory.items.size
+  claim every node, own in @own_terms { is_latest_rank(own, @retention.values[node]) }
+  claim every node, own in @own_terms { are_terms_of(own, node, @inventory, @plan, @log) }
+
+// Whether an item has to stay for its own sake, leaving aside holds and what's inside it.
+pub spec fn stays(
+  node: Int,
+  inventory: Inventory,
+  plan: FilePlan,
+  log: EventLog,
+  on: Date,
+) -> Bool {
+  item = inventory.items.get(node) else return false
+  if item.kind is :record(filing) {
+    terms.is_retained(filing, plan, log, on)
+  } else {
+    every parent in inventory.tree.parents { parent != node }
+  }
+}
+
+pub spec fn are_terms_of(
+  own: [Term],
+  node: Int,
+  inventory: Inventory,
+  plan: FilePlan,
+  log: EventLog,
+) -> Bool {
+  every on: Date {
+    terms.any_lasts_to(own, on) == stays(node, inventory, plan, log, on)
+  }
+}
+
+pub spec fn is_latest_rank(own: [Term], rank: Rank) -> Bool {
+  (every term in own { term.end.rank() <= rank })
+    and (rank == no_rank or any term in own { term.end.rank() == rank })
+}
+
+// Fails for the first entry that names something unknown, or has no single meaning.
+pub fn Archive.new(take entries: Entries) -> Archive fails Problem {
+  claim if succeeds {
+    result.plan.schedules == old entries.schedules
+      and result.log.events == old entries.events
+      and holds.are_freezes_of(result.register.freezes, old entries.holds)
+  }
+
+  plan = FilePlan.new(entries.categories, take entries.schedules)
+  stock = Inventory.new(entries.items)
+  log = EventLog.new(take entries.events)
+  register = HoldRegister.new(entries.holds, plan)
+  check_filings(stock, plan)
+
+  own_terms = List.filled_by(stock.items.size, node => terms_of(node, stock, plan, log))
+  retention = Peaks.new(stock.tree, own_terms.map(own => latest_rank(own)))
+  Archive { plan, inventory: stock, log, register, own_terms, retention }
+}
+
+// The items, each container before its contents.
+pub fn Archive.items(self) -> [Item] { @inventory.items }
+
+fn check_filings(stock: Inventory, plan: FilePlan) fails Problem {
+  for item in stock.items {
+    :record(filing) = item.kind else continue
+    if filing.categories.first_where(id => not plan.nodes.has(id)) is some(id) {
+      fail Problem { subject: :item, id: item.id, fault: :unknown(:category, id) }
+    }
+  }
+}
+
+fn terms_of(node: Size, stock: Inventory, plan: FilePlan, log: EventLog) -> List<Term> {
+  claim are_terms_of(result, node, stock, plan, log)
+
+  if stock.items[node].kind is :record(filing) { return terms.of_record(filing, plan, log) }
+
+  // A container whose contents nobody has listed yet looks the same as an empty one.
+  if stock.tree.is_leaf(node) { [Term { basis: :empty_container, end: :undetermined }] } else { [] }
+}
+
+fn latest_rank(own: [Term]) -> Rank {
+  claim is_latest_rank(own, result)
+
+  var latest = no_rank
+  for term in own { latest = max(latest, term.end.rank()) }
+  latest
+}
