@@ -3,9 +3,10 @@ import time { Date }
 import ./calendar { Rank, no_rank }
 import ./events { Event, EventLog }
 import ./file_plan { Category, FilePlan, Schedule }
-import ./holds { Hold, HoldRegister }
+import ./holds { Freeze, Hold, HoldRegister }
 import ./inventory { Inventory, Item }
-import ./names { Problem }
+import ./matters { Matter }
+import ./names { Fault, Problem }
 import ./peaks { Peaks }
 import ./terms { Term }
 
@@ -18,6 +19,9 @@ pub data Entries {
   holds: List<Hold>,
 }
 
+// A hold's target that matches nothing. It may be misspelled, or may have been destroyed long ago.
+pub data Stray { freeze: Freeze, fault: Fault }
+
 pub type Archive {
   pub readonly plan: FilePlan,
   pub readonly inventory: Inventory,
@@ -25,6 +29,7 @@ pub type Archive {
   pub readonly register: HoldRegister,
   pub readonly own_terms: List<List<Term>>,  // Each item's, without those of its contents.
   pub readonly retention: Peaks,  // Each item's value is the rank of its latest own term.
+  pub readonly stray_freezes: List<Stray>,
 }
   claim @register.is_for(@plan)
   claim @retention.tree == @inventory.tree and @own_terms.size == @inventory.items.size
@@ -80,7 +85,8 @@ pub fn Archive.new(take entries: Entries) -> Archive fails Problem {
 
   own_terms = List.filled_by(stock.items.size, node => terms_of(node, stock, plan, log))
   retention = Peaks.new(stock.tree, own_terms.map(own => latest_rank(own)))
-  Archive { plan, inventory: stock, log, register, own_terms, retention }
+  stray_freezes = find_strays(register.freezes, stock, plan, log)
+  Archive { plan, inventory: stock, log, register, own_terms, retention, stray_freezes }
 }
 
 // The items, each container before its contents.
@@ -93,6 +99,25 @@ fn check_filings(stock: Inventory, plan: FilePlan) fails Problem {
       fail Problem { subject: :item, id: item.id, fault: :unknown(:category, id) }
     }
   }
+}
+
+fn find_strays(freezes: [Freeze], stock: Inventory, plan: FilePlan, log: EventLog) -> List<Stray> {
+  var mentioned = Set<Matter>()
+  for event in log.events { mentioned.add(event.milestone.matter) }
+  for item in stock.items {
+    if item.kind is :record(filing) { mentioned.extend(filing.matters) }
+  }
+
+  freezes.filter_map(freeze => {
+    fault: Fault = match freeze.target {
+      :item(id) if not stock.nodes.has(id) => :unknown(:item, id)
+      :category(id) if not plan.nodes.has(id) => :unknown(:category, id)
+      :matter(matter) if not mentioned.has(matter) => :unknown_matter(matter)
+      else => return none
+    }
+
+    Stray { freeze, fault }
+  })
 }
 
 fn terms_of(node: Size, stock: Inventory, plan: FilePlan, log: EventLog) -> List<Term> {

@@ -157,6 +157,21 @@ fn highest_below(parents: [Size?], values: [Int]) -> List<Int> {
   highest
 }
 
+// What's inside a subtree or around it is also inside or around a larger one.
+pub proof fn Forest.overlap_widens(self, inner: Int, outer: Int, other: Int) {
+  require @is_within(inner, outer)
+  claim if @is_within(other, inner) { @is_within(other, outer) }
+  claim if @is_within(inner, other) { @is_within(outer, other) or @is_within(other, outer) }
+
+  if @is_within(other, inner) { descent_is_transitive(@parents, other, inner, outer) }
+  if @is_within(inner, other) { ancestors_are_in_line(@parents, inner, outer, other) }
+}
+
+proof fn ancestors_are_in_line(parents: [Size?], inner: Int, one: Int, other: Int) {
+  require descends(parents, inner, one), descends(parents, inner, other)
+  claim descends(parents, one, other) or descends(parents, other, one)
+}
+
 proof fn rises_to_the_root(parents: [Size?], values: [Int], outer: Int) {
   require values.size == parents.size, 0 <= outer < parents.size
   require every node, parent in parents {

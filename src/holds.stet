@@ -1,5 +1,6 @@
 // Legal holds, and which items they select.
 import time { Date }
+import ./calendar { Rank, no_rank }
 import ./file_plan { FilePlan }
 import ./inventory { Item }
 import ./marks { Marks }
@@ -33,11 +34,11 @@ pub spec fn Freeze.is_in_force(self, on: Date) -> Bool {
     and if @lifted is some(lifted) { time.epoch_day(on) <= time.epoch_day(lifted) }
 }
 
-// Returns the last day up to `on` that the hold was in force, or none if it hadn't been placed.
-pub fn Freeze.last_day_by(self, on: Date) -> time.DayNumber? {
+// Returns the last day up to `on` that the hold was in force, or no_rank if it hadn't been placed.
+pub fn Freeze.last_day_by(self, on: Date) -> Rank {
   claim (result == on.day_number()) == @is_in_force(on)
 
-  if @placed.day_number() > on.day_number() { return none }
+  if @placed.day_number() > on.day_number() { return no_rank }
   min((@lifted else on).day_number(), on.day_number())
 }
 

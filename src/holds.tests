@@ -42,7 +42,7 @@ test "a hold is in force on its first day and its last" {
     lifted: date("2020-01-20"),
   }
 
-  expect freeze.last_day_by(date("2020-01-09")) is none
+  expect freeze.last_day_by(date("2020-01-09")) == no_rank
   expect freeze.last_day_by(date("2020-01-10")) == date("2020-01-10").day_number()
   expect freeze.last_day_by(date(each("2020-01-20", "2020-01-21")))
     == date("2020-01-20").day_number()

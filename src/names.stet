@@ -1,4 +1,5 @@
 // The names that entries use for one another, and what can be wrong with them.
+import ./matters { Matter }
 
 // Ids are compared exactly. That's safe because one that matches nothing is refused.
 pub type Id = Text
@@ -19,6 +20,7 @@ pub data Problem { subject: Subject, id: Id, fault: Fault }
 pub type Fault =
   | listed_twice
   | unknown(Subject, Id)
+  | unknown_matter(Matter)
   | circular
   | inside_record(Id)
   | selects_nothing
@@ -31,6 +33,7 @@ Problem is Shown {
     complaint = match @fault {
       :listed_twice => "is listed twice"
       :unknown(subject, id) => "names {subject.name} {id}, which isn't listed"
+      :unknown_matter(matter) => "names matter {matter}, which no record or event mentions"
       :circular => "leads back to itself"
       :inside_record(record) => "is inside {record}, which is a record and not a container"
       :selects_nothing => "names no item, category or matter"

@@ -1,0 +1,169 @@
+// Decides each item's standing on one date.
+part assessment_lemmas
+
+import time { Date }
+import ./archive { Archive }
+import ./calendar { End, Rank, no_rank }
+import ./holds { Freeze }
+import ./marks { Marks }
+import ./names { Id, Problem }
+import ./peaks { Peaks }
+import ./terms
+
+pub type Standing =
+  | may_go(since: Date)
+  | retained(End)
+  | held(retained: End?)  // The End is there if it would be retained without the holds too.
+
+pub type Assessment {
+  pub readonly archive: read Archive,
+  pub readonly on: Date,
+  frozen: Peaks,  // Each item's value is the last day up to `on` that a hold selected it.
+  ever_frozen: Marks,
+}
+  claim @frozen.tree == @archive.inventory.tree and @ever_frozen.tree == @frozen.tree
+  claim every node, day in @frozen.values {
+    is_last_frozen_day(@archive, node, @on, day)
+      and @ever_frozen.is_marked[node] == (day != no_rank)
+  }
+
+// Whether a hold selects this very item.
+pub spec fn is_on_item(freeze: Freeze, records: Archive, node: Int) -> Bool {
+  records.register.freezes.has(freeze)
+    and records.inventory.items.get(node) is some(item)
+    and holds.selects(freeze.target, item, records.plan)
+}
+
+pub spec fn is_last_frozen_day(records: Archive, node: Int, on: Date, day: Rank) -> Bool {
+  no_rank <= day <= on.day_number()
+    and (every freeze in records.register.freezes {
+      if is_on_item(freeze, records, node) { freeze.last_day_by(on) <= day }
+    })
+    and (day == no_rank or any freeze in records.register.freezes {
+      is_on_item(freeze, records, node) and freeze.last_day_by(on) == day
+    })
+}
+
+// Whether destroying one of these items would destroy some or all of the other.
+pub spec fn Assessment.overlap(self, one: Int, other: Int) -> Bool {
+  @archive.inventory.tree.is_within(one, other) or @archive.inventory.tree.is_within(other, one)
+}
+
+// Whether a hold in force selects the item, something inside it, or a container that it's in.
+pub spec fn Assessment.is_held(self, node: Int) -> Bool {
+  any other in 0..@archive.inventory.items.size {
+    @overlap(node, other) and any freeze in @archive.register.freezes {
+      is_on_item(freeze, @archive, other) and freeze.is_in_force(@on)
+    }
+  }
+}
+
+// Whether the item, or anything inside it, would have to stay even with no holds.
+pub spec fn Assessment.is_retained(self, node: Int) -> Bool {
+  any inner in 0..@archive.inventory.items.size {
+    @archive.inventory.tree.is_within(inner, node)
+      and archive.stays(inner, @archive.inventory, @archive.plan, @archive.log, @on)
+  }
+}
+
+// Fails if a hold in force names something unknown, since what it was meant for would be released.
+pub fn Assessment.new(records: Archive, on: Date) -> Assessment fails Problem {
+  claim fails == records.stray_freezes.any(stray => stray.freeze.is_in_force(on))
+  claim if succeeds { identical(result.archive, records) and result.on == on }
+
+  for stray in records.stray_freezes {
+    if stray.freeze.last_day_by(on) == on.day_number() {
+      fail Problem { subject: :hold, id: stray.freeze.hold, fault: stray.fault }
+    }
+  }
+
+  tree = records.inventory.tree
+  days = List.filled_by(tree.size(), node => last_frozen_day(records, node, on))
+  ever_frozen = Marks.new(tree, days.map(day => day != no_rank))
+  Assessment { archive: records, on, frozen: Peaks.new(tree, days), ever_frozen }
+}
+
+fn last_frozen_day(records: Archive, node: Size, on: Date) -> Rank {
+  claim is_last_frozen_day(records, node, on, result)
+
+  freezes = records.register.selecting(records.inventory.items[node], records.plan)
+  var last = no_rank
+  for at, freeze in freezes {
+    invariant no_rank <= last <= on.day_number()
+    invariant every done in freezes[..at] { done.last_day_by(on) <= last }
+    invariant last == no_rank or any done in freezes { done.last_day_by(on) == last }
+
+    last = max(last, freeze.last_day_by(on))
+  }
+
+  last
+}
+
+// Returns none if there's no such item.
+pub fn Assessment.standing(self, id: Id) -> Standing? {
+  claim result == @archive.inventory.nodes.get(id).map(node => @standing_at(node))
+
+  @standing_at(try @archive.inventory.nodes.get(id))
+}
+
+fn Assessment.standing_at(self, node: Size) -> Standing {
+  require node < @archive.inventory.items.size
+  claim (result is :may_go(_)) == (not @is_held(node) and not @is_retained(node))
+  claim (result is :held(_)) == @is_held(node)
+  claim (result is :retained(_) | :held(some(_))) == @is_retained(node)
+
+  // The latest date wins.
+  claim if result is :retained(end) | :held(some(end)) {
+    end.rank() == @archive.retention.highest[node]
+  }
+
+  today = @on.day_number()
+  retained_to = @archive.retention.highest[node]
+  held_to = @last_held_day(node)
+  proof retained_by_rank(self, node)
+  proof held_by_rank(self, node, held_to)
+  retained: End? = if retained_to >= today { End.of_rank(retained_to) } else { none }
+  if held_to == today { return :held(retained) }
+  if retained is some(end) { return :retained(end) }
+  :may_go(Date.from_day_number(max(retained_to, held_to) + 1))
+}
+
+// The last day up to `on` that a hold was on the item, its contents or a container that it's in.
+fn Assessment.last_held_day(self, node: Size) -> Rank {
+  require node < @archive.inventory.items.size
+  claim every other, day in @frozen.values {
+    if @overlap(node, other) { day <= result }
+  }
+
+  claim any other, day in @frozen.values { @overlap(node, other) and day == result }
+
+  var last = @frozen.highest[node]
+  for above in @ever_frozen.at_or_above(node) { last = max(last, @frozen.values[above]) }
+  last
+}
+
+// A container never goes while anything inside it has to stay.
+pub proof fn contents_go_with_their_container(assessment: Assessment, inner: Size, outer: Size) {
+  require inner < assessment.archive.inventory.items.size
+  require assessment.archive.inventory.tree.is_within(inner, outer)
+  claim if assessment.standing_at(outer) is :may_go(_) {
+    assessment.standing_at(inner) is :may_go(_)
+  }
+
+  prove every other in 0..assessment.archive.inventory.items.size {
+    if assessment.overlap(inner, other) { assessment.overlap(outer, other) }
+  } by {
+    assessment.archive.inventory.tree.overlap_widens(inner, outer, other)
+  }
+
+  prove every other in 0..assessment.archive.inventory.items.size {
+    if assessment.archive.inventory.tree.is_within(other, inner) {
+      assessment.archive.inventory.tree.is_within(other, outer)
+    }
+  } by {
+    assessment.archive.inventory.tree.overlap_widens(inner, outer, other)
+  }
+
+  prove if assessment.is_held(inner) { assessment.is_held(outer) }
+  prove if assessment.is_retained(inner) { assessment.is_retained(outer) }
+}

@@ -1,0 +1,64 @@
+import ./samples { box, date, ended, hold, matter, office, record }
+
+fn standing(records: Archive, id: Id, on: Str) -> Standing? {
+  Assessment.new(records, date(on)).standing(id)
+}
+
+fn through(last: Str) -> End { :through(date(last)) }
+
+test "a record stays through its latest term, and may go the day after" {
+  records = office(
+    [record("R", "", "tax deals", "contract:a", "2010-05-01")],
+    [ended("E", "contract:a", "2020-08-31")],
+  )
+  expect standing(records, "R", each("2000-01-01", "2018-01-01", "2021-02-28"))
+    == :retained(through("2021-02-28"))
+  expect standing(records, "R", each("2021-03-01", "9999-12-31")) == :may_go(date("2021-03-01"))
+  expect standing(records, "nothing", "2021-03-01") is none
+}
+
+test "one record keeps every container around it, and none of its neighbors" {
+  records = office([
+    box("outer"),
+    box("inner", "outer"),
+    record("waiting", "inner", "deals", "contract:a"),
+    record("old", "inner", "tax", created: "2000-01-01"),
+  ])
+  expect standing(records, each("outer", "inner", "waiting"), "9999-12-31")
+    == :retained(:undetermined)
+  expect standing(records, "old", "2020-01-01") == :may_go(date("2007-01-02"))
+}
+
+test "a hold reaches what's inside a container and what's around it, but not what's beside it" {
+  records = office(
+    [
+      box("outer"),
+      box("inner", "outer"),
+      record("inside", "inner", "tax", created: "2000-01-01"),
+      record("beside", "outer", "tax", created: "2000-01-01"),
+    ],
+    holds: [hold("H", :item("inner"), "2005-01-01")],
+  )
+  expect standing(records, each("outer", "inner", "inside"), "2020-01-01") == :held(none)
+  expect standing(records, "inside", "2006-01-01") == :held(through("2007-01-01"))
+  expect standing(records, "beside", "2020-01-01") == :may_go(date("2007-01-02"))
+}
+
+test "lifting one hold leaves another in force" {
+  records = office([record("R", "", "vat", "job:ann", "2000-01-01")], holds: [
+    hold("H1", :category("tax"), "2010-01-01", "2012-01-01"),
+    hold("H2", :matter(matter("job:ann")), "2011-01-01", "2014-01-01"),
+  ])
+  expect standing(records, "R", "2009-12-31") == :may_go(date("2007-01-02"))
+  expect standing(records, "R", each("2010-01-01", "2012-01-02", "2014-01-01")) == :held(none)
+  expect standing(records, "R", "2014-01-02") == :may_go(date("2014-01-02"))
+}
+
+test "a hold that names something unknown is refused, but only while it's in force" {
+  target = each(holds.Target.item("r"), :category("taxes"), :matter(matter("job:anne")))
+  records = office([record("R", "", "tax", "job:ann", "2000-01-01")], holds: [
+    hold("H", target, "2010-01-01", "2012-01-01"),
+  ])
+  expect standing(records, "R", "2011-01-01") fails Problem { subject: :hold, id: "H", .. }
+  expect standing(records, "R", "2012-01-02") == :may_go(date("2007-01-02"))
+}

@@ -1,0 +1,34 @@
+// Why comparing ranks gives the same answers as the rules do.
+part of assessment
+
+proof fn retained_by_rank(assessment: Assessment, node: Size) {
+  require node < assessment.archive.inventory.items.size
+  claim assessment.is_retained(node)
+    == (assessment.archive.retention.highest[node] >= assessment.on.day_number())
+
+  records = assessment.archive
+  prove every inner, rank in records.retention.values {
+    archive.stays(inner, records.inventory, records.plan, records.log, assessment.on)
+      == (rank >= assessment.on.day_number())
+  } by {
+    lasts_by_rank(records.own_terms[inner], rank, assessment.on)
+  }
+}
+
+proof fn lasts_by_rank(own: [terms.Term], rank: Rank, on: Date) {
+  require archive.is_latest_rank(own, rank)
+  claim terms.any_lasts_to(own, on) == (rank >= on.day_number())
+}
+
+proof fn held_by_rank(assessment: Assessment, node: Size, held_to: Rank) {
+  require node < assessment.archive.inventory.items.size
+  require every other, day in assessment.frozen.values {
+    if assessment.overlap(node, other) { day <= held_to }
+  }
+
+  require any other, day in assessment.frozen.values {
+    assessment.overlap(node, other) and day == held_to
+  }
+
+  claim assessment.is_held(node) == (held_to == assessment.on.day_number())
+}
