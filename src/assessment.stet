@@ -1,5 +1,5 @@
 // Decides each item's standing on one date.
-part assessment_lemmas
+part explanation, assessment_lemmas
 
 import time { Date }
 import ./archive { Archive }
@@ -8,7 +8,7 @@ import ./holds { Freeze }
 import ./marks { Marks }
 import ./names { Id, Problem }
 import ./peaks { Peaks }
-import ./terms
+import ./terms { Term }
 
 pub type Standing =
   | may_go(since: Date)

@@ -62,3 +62,43 @@ test "a hold that names something unknown is refused, but only while it's in for
   expect standing(records, "R", "2011-01-01") fails Problem { subject: :hold, id: "H", .. }
   expect standing(records, "R", "2012-01-02") == :may_go(date("2007-01-02"))
 }
+
+// Lists an item's reasons in short, as in "T on R" for schedule T or hold T on item R.
+fn reasons(records: Archive, id: Id, on: Str) -> Text {
+  told = Assessment.new(records, date(on)).explain(id) else panic("a test has an unknown item")
+  of_terms = told.terms.map(reason => match reason.term.basis {
+    :schedule(schedule, _, _) => "{schedule.id} on {reason.item}"
+    else => "no schedule on {reason.item}"
+  })
+
+  (of_terms + told.holds.map(reason => "{reason.freeze.hold} on {reason.item}")).join(", ")
+}
+
+test "only the latest terms are named, with all that tie" {
+  records = office(
+    [
+      box("B"),
+      record("R1", "B", "tax deals", "contract:a", "2010-05-01"),
+      record("R2", "B", "tax", created: "2014-02-28"),
+      record("R3", "B", "tax", created: "2014-02-27"),
+    ],
+    [ended("E", "contract:a", "2020-08-31")],
+  )
+  on = each("2015-01-01", "2030-01-01")
+  expect reasons(records, "R1", on) == "C on R1"
+  expect reasons(records, "B", on) == "C on R1, T on R2"
+}
+
+test "a hold is named while it's in force, or if it was the last thing to keep the item" {
+  records = office([box("B"), record("R", "B", "tax", created: "2000-01-01")], holds: [
+    hold("early", :item("R"), "2001-01-01", "2002-01-01"),
+    hold("H1", :item("B"), "2010-01-01", "2012-01-01"),
+    hold("H2", :category("tax"), "2011-01-01", "2014-01-01"),
+  ])
+  id = each("B", "R")
+  expect reasons(records, id, "2001-06-01") == "T on R, early on R"
+  expect reasons(records, id, each("2003-01-01", "2009-01-01")) == "T on R"
+  expect reasons(records, id, "2011-06-01") == "H1 on B, H2 on R"
+  expect reasons(records, id, "2013-01-01") == "H2 on R"
+  expect reasons(records, id, "2015-01-01") == "T on R, H2 on R"
+}

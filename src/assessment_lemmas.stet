@@ -15,7 +15,7 @@ proof fn retained_by_rank(assessment: Assessment, node: Size) {
   }
 }
 
-proof fn lasts_by_rank(own: [terms.Term], rank: Rank, on: Date) {
+proof fn lasts_by_rank(own: [Term], rank: Rank, on: Date) {
   require archive.is_latest_rank(own, rank)
   claim terms.any_lasts_to(own, on) == (rank >= on.day_number())
 }
@@ -31,4 +31,22 @@ proof fn held_by_rank(assessment: Assessment, node: Size, held_to: Rank) {
   }
 
   claim assessment.is_held(node) == (held_to == assessment.on.day_number())
+}
+
+proof fn latest_by_rank(assessment: Assessment, node: Size, reason: TermReason, summits: [Size]) {
+  spec retention = assessment.archive.retention
+
+  require node < retention.values.size
+  require every inner in summits { inner < retention.values.size }
+  require every inner, rank in retention.values {
+    summits.has(inner)
+      == (retention.tree.is_within(inner, node) and rank == retention.highest[node])
+  }
+
+  claim (assessment.includes(node, reason) and assessment.is_latest_term(node, reason.term))
+    == (reason.term.end.rank() == retention.highest[node]
+      and any inner in summits { assessment.is_term_of(inner, reason) })
+
+  prove assessment.is_latest_term(node, reason.term)
+    == (reason.term.end.rank() >= retention.highest[node])
 }
