@@ -1,0 +1,46 @@
+// The library: decides when records and their containers may be destroyed, and explains why. It
+// reads no file and no clock. Import this module, which has all that a caller needs.
+//
+// Build an `Archive` from an office's `Entries`, make an `Assessment` of it for a date, and ask
+// that for an item's `standing`, or to `explain` it. README.md has an example.
+import ./archive
+import ./assessment
+import ./calendar
+import ./events
+import ./file_plan
+import ./holds
+import ./inventory
+import ./matters
+import ./names
+import ./terms
+
+// What an office enters.
+pub type Entries = archive.Entries
+pub type Id = names.Id
+pub type Category = file_plan.Category
+pub type Schedule = file_plan.Schedule
+pub type Retention = file_plan.Retention
+pub type Trigger = file_plan.Trigger
+pub type Period = calendar.Period
+pub type Item = inventory.Item
+pub type Filing = inventory.Filing
+pub type Matter = matters.Matter
+pub type Phrase = matters.Phrase
+pub type Milestone = matters.Milestone
+pub type Event = events.Event
+pub type Hold = holds.Hold
+pub type Target = holds.Target
+
+// What decides.
+pub type Archive = archive.Archive
+pub type Assessment = assessment.Assessment
+pub type Problem = names.Problem
+
+// What it answers.
+pub type Standing = assessment.Standing
+pub type End = calendar.End
+pub type Explanation = assessment.Explanation
+pub type TermReason = assessment.TermReason
+pub type HoldReason = assessment.HoldReason
+pub type Term = terms.Term
+pub type Freeze = holds.Freeze
