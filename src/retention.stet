@@ -3,6 +3,7 @@
 //
 // Build an `Archive` from an office's `Entries`, make an `Assessment` of it for a date, and ask
 // that for an item's `standing`, or to `explain` it. README.md has an example.
+import time { Date }
 import ./archive
 import ./assessment
 import ./calendar
@@ -13,6 +14,7 @@ import ./inventory
 import ./matters
 import ./names
 import ./terms
+import ./wording
 
 // What an office enters.
 pub type Entries = archive.Entries
@@ -44,3 +46,11 @@ pub type TermReason = assessment.TermReason
 pub type HoldReason = assessment.HoldReason
 pub type Term = terms.Term
 pub type Freeze = holds.Freeze
+
+// Puts an item's standing into one line of text.
+pub fn headline(item: Item, standing: Standing) -> Text { wording.headline(item, standing) }
+
+// Puts an explanation into lines of text. `on` is the date that was assessed.
+pub fn describe(item: Item, told: Explanation, on: Date) -> Text {
+  wording.explanation(item, told, on)
+}

@@ -1,7 +1,6 @@
 // Compares the library with a slow model, on small random offices. The model follows the words of
 // README.md, walks the calendar a day at a time, and calls none of the library's rules.
 import random { Rng }
-import time { Date }
 import ./samples { date, matter, phrase }
 
 // Each date is near a month's end or a leap day, and there are few, so that they often tie.
