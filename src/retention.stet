@@ -9,10 +9,12 @@ import ./assessment
 import ./calendar
 import ./events
 import ./file_plan
+import ./formats
 import ./holds
 import ./inventory
 import ./matters
 import ./names
+import ./sheet
 import ./terms
 import ./wording
 
@@ -37,6 +39,7 @@ pub type Target = holds.Target
 pub type Archive = archive.Archive
 pub type Assessment = assessment.Assessment
 pub type Problem = names.Problem
+pub type SheetError = sheet.SheetError
 
 // What it answers.
 pub type Standing = assessment.Standing
@@ -46,6 +49,9 @@ pub type TermReason = assessment.TermReason
 pub type HoldReason = assessment.HoldReason
 pub type Term = terms.Term
 pub type Freeze = holds.Freeze
+
+// Reads entries from the five CSV files. `load` is given a file's name, and returns its text.
+pub fn read_csv<E>(load: fn(Str) -> Text fails E) -> Entries { formats.read_entries(load) }
 
 // Puts an item's standing into one line of text.
 pub fn headline(item: Item, standing: Standing) -> Text { wording.headline(item, standing) }
