@@ -6,7 +6,7 @@ import ./file_plan { Category, FilePlan, Schedule }
 import ./holds { Freeze, Hold, HoldRegister }
 import ./inventory { Inventory, Item }
 import ./matters { Matter }
-import ./names { Fault, Problem }
+import ./names { Fault, Id, Problem }
 import ./peaks { Peaks }
 import ./terms { Term }
 
@@ -91,6 +91,8 @@ pub fn Archive.new(take entries: Entries) -> Archive fails Problem {
 
 // The items, each container before its contents.
 pub fn Archive.items(self) -> [Item] { @inventory.items }
+
+pub fn Archive.item(self, id: Id) -> read Item? { @inventory.items[try @inventory.nodes.get(id)] }
 
 fn check_filings(stock: Inventory, plan: FilePlan) fails Problem {
   for item in stock.items {

@@ -1,0 +1,7 @@
+id,parent
+finance,
+invoices,finance
+payroll,finance
+contracts,
+leases,contracts
+minutes,
