@@ -19,3 +19,26 @@ Destruction can't be undone, so where SPEC.md is silent the program mostly keeps
 5. No period is cut short, whether by a short month or by an event that has been corrected.
 6. Whatever nothing keeps may go.
 7. An explanation names all the schedules, events and holds that decided the outcome, and no others.
+
+## Other rules
+- Ids are matched exactly. Matters and actions ignore case, spacing and invisible characters, and
+  are printed in lower case. A kind of matter is one word, and a name has no colon.
+- Any mistake in the entries refuses the whole run: a repeated or unknown id, a circle, an item
+  inside a record, two corrections of one event, an undated event that withdraws nothing, or a hold
+  that has no target or is lifted before it's placed.
+- A hold that names an unknown item or category, or a matter that no record or event mentions,
+  refuses the dates on which it's in force. On other dates it's accepted, so that what has been
+  destroyed can leave the inventory while its old holds stay listed.
+- An event may be about a matter that no record mentions.
+- An event that's dated after the day being assessed gives its end date already, and is shown as
+  "still to come".
+- A correction replaces the whole event, including its matter and action. Withdrawing a correction
+  doesn't bring back the event that it corrected.
+- An explanation also names a correction that set aside an event which would have counted.
+- The inventory and the schedules are taken as they are now, on every date. A record's creation date
+  matters only to a schedule that counts from it.
+- "Retained through" gives the end of the schedules, and doesn't promise that no hold will follow.
+- Permanent outlasts having no end date yet, which outlasts any date. A period that runs past the
+  year 9999 is permanent.
+- Any container may be inside any other. A container's `created` and a permanent schedule's `after`
+  aren't used.
