@@ -121,7 +121,6 @@ fn Assessment.standing_at(self, node: Size) -> Standing {
   retained_to = @archive.retention.highest[node]
   held_to = @last_held_day(node)
   proof retained_by_rank(self, node)
-  proof held_by_rank(self, node, held_to)
   retained: End? = if retained_to >= today { End.of_rank(retained_to) } else { none }
   if held_to == today { return :held(retained) }
   if retained is some(end) { return :retained(end) }
@@ -155,15 +154,4 @@ pub proof fn contents_go_with_their_container(assessment: Assessment, inner: Siz
   } by {
     assessment.archive.inventory.tree.overlap_widens(inner, outer, other)
   }
-
-  prove every other in 0..assessment.archive.inventory.items.size {
-    if assessment.archive.inventory.tree.is_within(other, inner) {
-      assessment.archive.inventory.tree.is_within(other, outer)
-    }
-  } by {
-    assessment.archive.inventory.tree.overlap_widens(inner, outer, other)
-  }
-
-  prove if assessment.is_held(inner) { assessment.is_held(outer) }
-  prove if assessment.is_retained(inner) { assessment.is_retained(outer) }
 }

@@ -10,27 +10,7 @@ proof fn retained_by_rank(assessment: Assessment, node: Size) {
   prove every inner, rank in records.retention.values {
     archive.stays(inner, records.inventory, records.plan, records.log, assessment.on)
       == (rank >= assessment.on.day_number())
-  } by {
-    lasts_by_rank(records.own_terms[inner], rank, assessment.on)
   }
-}
-
-proof fn lasts_by_rank(own: [Term], rank: Rank, on: Date) {
-  require archive.is_latest_rank(own, rank)
-  claim terms.any_lasts_to(own, on) == (rank >= on.day_number())
-}
-
-proof fn held_by_rank(assessment: Assessment, node: Size, held_to: Rank) {
-  require node < assessment.archive.inventory.items.size
-  require every other, day in assessment.frozen.values {
-    if assessment.overlap(node, other) { day <= held_to }
-  }
-
-  require any other, day in assessment.frozen.values {
-    assessment.overlap(node, other) and day == held_to
-  }
-
-  claim assessment.is_held(node) == (held_to == assessment.on.day_number())
 }
 
 proof fn latest_by_rank(assessment: Assessment, node: Size, reason: TermReason, summits: [Size]) {
@@ -46,7 +26,4 @@ proof fn latest_by_rank(assessment: Assessment, node: Size, reason: TermReason, 
   claim (assessment.includes(node, reason) and assessment.is_latest_term(node, reason.term))
     == (reason.term.end.rank() == retention.highest[node]
       and any inner in summits { assessment.is_term_of(inner, reason) })
-
-  prove assessment.is_latest_term(node, reason.term)
-    == (reason.term.end.rank() >= retention.highest[node])
 }

@@ -80,7 +80,6 @@ pub fn End.of_rank(rank: Rank) -> End {
   require no_rank < rank <= undetermined_rank + 1
   claim result.rank() == rank
 
-  proof time.date_round_trip_from_day(rank)
   if rank < undetermined_rank { return :through(Date.from_day_number(rank)) }
   if rank == undetermined_rank { :undetermined } else { :forever }
 }

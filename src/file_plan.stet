@@ -66,7 +66,6 @@ pub fn FilePlan.new(categories: [Category], take schedules: List<Schedule>) -> F
 
   var own_schedules = List.filled(tree.forest.size(), List<Schedule>())
   for at, schedule in schedules {
-    invariant own_schedules.size == tree.forest.size()
     invariant every node, own in own_schedules {
       every listed in own { schedules.has(listed) and nodes.get(listed.category) == node }
     }

@@ -40,10 +40,6 @@ pub fn Forest.is_leaf(self, node: Size) -> Bool {
     descends(@parents, node + 1, node) and @parents[node + 1] == node
   }
 
-  prove every child, parent in @parents {
-    if parent == node { descends(@parents, child, node) }
-  }
-
   @lasts[node] == node
 }
 
@@ -84,26 +80,17 @@ fn check_outline(parents: [Size?]) -> Bool {
   claim if result { is_outline(parents) }
 
   for node, parent in parents {
-    invariant is_outline_up_to(parents, node)
-
     above = parent else continue
     if above >= node { return false }
     var at: Size = node - 1
     while at != above {
       invariant at < node and descends(parents, node - 1, above) == descends(parents, at, above)
-      invariant is_outline_up_to(parents, node)
 
       at = parents[at] else return false
     }
   }
 
   true
-}
-
-spec fn is_outline_up_to(parents: [Size?], end: Int) -> Bool {
-  every node, parent in parents {
-    if node < end and parent is some(above) { descends(parents, node - 1, above) }
-  }
 }
 
 // Each node passes its highest value to its parent, starting with the last.
@@ -127,7 +114,10 @@ fn highest_below(parents: [Size?], values: [Int]) -> List<Int> {
   var highest = copy values
   spec var source = range_list(0, values.size)
   for node in reverse 0..parents.size {
+    // Both lists have an entry for each node.
     invariant highest.size == values.size and source.size == values.size
+
+    // Each value so far came from the node's own subtree.
     invariant every at in 0..values.size {
       0 <= source[at] < values.size
         and descends(parents, source[at], at)
@@ -135,6 +125,7 @@ fn highest_below(parents: [Size?], values: [Int]) -> List<Int> {
         and values[at] <= highest[at]
     }
 
+    // The nodes that are done can't rise again, and have been passed up.
     invariant every at in node..values.size {
       if parents[at] is some(above) { highest[at] <= highest[above] }
     }
@@ -162,14 +153,6 @@ pub proof fn Forest.overlap_widens(self, inner: Int, outer: Int, other: Int) {
   require @is_within(inner, outer)
   claim if @is_within(other, inner) { @is_within(other, outer) }
   claim if @is_within(inner, other) { @is_within(outer, other) or @is_within(other, outer) }
-
-  if @is_within(other, inner) { descent_is_transitive(@parents, other, inner, outer) }
-  if @is_within(inner, other) { ancestors_are_in_line(@parents, inner, outer, other) }
-}
-
-proof fn ancestors_are_in_line(parents: [Size?], inner: Int, one: Int, other: Int) {
-  require descends(parents, inner, one), descends(parents, inner, other)
-  claim descends(parents, one, other) or descends(parents, other, one)
 }
 
 proof fn rises_to_the_root(parents: [Size?], values: [Int], outer: Int) {

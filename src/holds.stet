@@ -152,9 +152,6 @@ fn HoldRegister.targets_of(self, item: Item, plan: FilePlan) -> List<Target> {
   :record(filing) = item.kind else return targets
   targets.append(filing.matters.map(matter => Target.matter(matter)))
   for at, filed in filing.categories {
-    invariant every target in targets { selects(target, item, plan) }
-    invariant targets.has(:item(item.id))
-    invariant every matter in filing.matters { targets.has(:matter(matter)) }
     invariant every target, _ in @by_target {
       if target is :category(id)
           and any done in filing.categories[..at] { plan.is_under(done, id) } {

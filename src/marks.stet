@@ -25,9 +25,6 @@ pub fn Marks.new(take tree: Forest, take is_marked: List<Bool>) -> Marks {
 
   var nearest_marks = List<Size?>()
   for node, parent in tree.parents {
-    invariant nearest_marks.size == node
-    invariant every done, found in nearest_marks { is_nearest(tree, is_marked, done, found) }
-
     inherited: Size? = if parent is some(above) { nearest_marks[above] } else { none }
     nearest_marks.push(if is_marked[node] { node } else { inherited })
   }
@@ -50,7 +47,6 @@ pub fn Marks.at_or_above(self, node: Size) -> List<Size> {
 
   var found = List<Size>(), next = @nearest_marks[node]
   while next is some(mark) {
-    invariant every seen in found { seen < @is_marked.size }
     invariant if next is some(at) { at < @is_marked.size and @is_marked[at] }
     invariant every other, is_marked in @is_marked {
       (is_marked and @tree.is_within(node, other))

@@ -57,8 +57,6 @@ pub fn positions_of(subject: Subject, ids: [Id]) -> Map<Id, Size> {
 
   var positions = Map<Id, Size>()
   for position, id in ids {
-    invariant are_positions(positions, ids[..position])
-
     if positions.has(id) { fail Problem { subject, id, fault: :listed_twice } }
     positions[id] = position
   }

@@ -77,7 +77,6 @@ pub fn of_record(filing: Filing, plan: FilePlan, log: EventLog) -> List<Term> {
   if filing.categories.is_empty() { return [Term { basis: :unfiled, end: :undetermined }] }
   var terms = List<Term>()
   for at, category in filing.categories {
-    invariant at == 0 or terms.size > 0
     invariant every on: Date {
       any_lasts_to(terms, on)
         == any done in filing.categories[..at] { is_kept_under(done, filing, plan, log, on) }
@@ -102,7 +101,6 @@ fn of_category(category: Id, filing: Filing, plan: FilePlan, log: EventLog) -> L
 
   var terms = List<Term>()
   for at, schedule in schedules {
-    invariant at == 0 or terms.size > 0
     invariant every on: Date {
       any_lasts_to(terms, on) == any done in schedules[..at] { keeps(done, filing, log, on) }
     }
