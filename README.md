@@ -99,8 +99,9 @@ These hold for any archive, once its entries have been linked into trees:
   unexpired, and the date that's given is the latest of them.
 - A category gets just the schedules of the nearest category that has any, and a period is counted
   from the latest event that hasn't been corrected, with month ends as above.
-- An explanation has all the latest terms, unless only holds keep the item, and all the holds in
-  force, and no other terms. A *term* is one schedule's end for one record, or the lack of one.
+- An explanation has exactly the latest terms, or none if only holds keep the item. A *term* is the
+  end that one schedule, or the lack of one, gives a record.
+- A held item's explanation has exactly the holds in force that reach it.
 
 ## What's only tested
 - Reading the CSV files, standardizing matters, linking ids into trees, and refusing bad entries.
