@@ -69,13 +69,20 @@ pub spec fn is_latest_rank(own: [Term], rank: Rank) -> Bool {
     and (rank == no_rank or any term in own { term.end.rank() == rank })
 }
 
+// Whether the archive has all of the entries, unchanged, and no others.
+pub spec fn Archive.is_of(self, entries: Entries) -> Bool {
+  (every category: Category {
+    @plan.categories.has(category) == entries.categories.has(category)
+  })
+    and @plan.schedules == entries.schedules
+    and (every item: Item { @inventory.items.has(item) == entries.items.has(item) })
+    and @log.events == entries.events
+    and holds.are_freezes_of(@register.freezes, entries.holds)
+}
+
 // Fails for the first entry that names something unknown, or has no single meaning.
 pub fn Archive.new(take entries: Entries) -> Archive fails Problem {
-  claim if succeeds {
-    result.plan.schedules == old entries.schedules
-      and result.log.events == old entries.events
-      and holds.are_freezes_of(result.register.freezes, old entries.holds)
-  }
+  claim if succeeds { result.is_of(old entries) }
 
   plan = FilePlan.new(entries.categories, take entries.schedules)
   stock = Inventory.new(entries.items)
@@ -92,7 +99,13 @@ pub fn Archive.new(take entries: Entries) -> Archive fails Problem {
 // The items, each container before its contents.
 pub fn Archive.items(self) -> [Item] { @inventory.items }
 
-pub fn Archive.item(self, id: Id) -> read Item? { @inventory.items[try @inventory.nodes.get(id)] }
+pub fn Archive.item(self, id: Id) -> read Item? {
+  claim every item: Item {
+    (result == some(item)) == (@inventory.items.has(item) and item.id == id)
+  }
+
+  @inventory.items[try @inventory.nodes.get(id)]
+}
 
 fn check_filings(stock: Inventory, plan: FilePlan) fails Problem {
   for item in stock.items {

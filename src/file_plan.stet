@@ -35,13 +35,22 @@ pub fn Trigger.read(text: Str) -> Trigger? {
 
 pub type FilePlan {
   pub readonly schedules: List<Schedule>,
-  pub readonly ids: List<Id>,  // Each node's category.
+  pub readonly categories: List<Category>,  // A category's position here is its node.
   pub readonly nodes: Map<Id, Size>,
   pub readonly scheduled: Marks,  // The categories that have schedules of their own.
   own_schedules: List<List<Schedule>>,
 }
-  claim names.are_positions(@nodes, @ids)
-  claim @own_schedules.size == @ids.size and @scheduled.is_marked.size == @ids.size
+  claim @own_schedules.size == @categories.size and @scheduled.is_marked.size == @categories.size
+  claim every id, node in @nodes { node < @categories.size and @categories[node].id == id }
+  claim every node, category in @categories { @nodes.get(category.id) == node }
+  // Each category is below the parent that it names.
+  claim every node, parent in @scheduled.tree.parents {
+    if parent is some(above) {
+      @categories[node].parent == @categories[above].id
+    } else {
+      @categories[node].parent is none
+    }
+  }
   claim every node, own in @own_schedules {
     @scheduled.is_marked[node] == (own.size > 0)
       and (every schedule in own {
@@ -54,20 +63,21 @@ pub type FilePlan {
       and @own_schedules[node].has(schedule)
   }
 
-pub fn FilePlan.new(categories: [Category], take schedules: List<Schedule>) -> FilePlan
-    fails Problem {
+pub fn FilePlan.new(listed: [Category], take schedules: List<Schedule>) -> FilePlan fails Problem {
   claim if succeeds { result.schedules == old schedules }
+  claim if succeeds {
+    every category: Category { result.categories.has(category) == listed.has(category) }
+  }
 
-  tree =
-    outline.arrange(:category, categories.map(each => Link { id: each.id, parent: each.parent }))
-  ids = List.filled_by(tree.forest.size(), node => categories[tree.rows[node]].id)
-  nodes = names.positions_of(:category, ids)
+  tree = outline.arrange(:category, listed.map(each => Link { id: each.id, parent: each.parent }))
+  categories = List.filled_by(tree.forest.size(), node => listed[tree.rows[node]])
+  nodes = names.positions_of(:category, categories.map(category => category.id))
   _ = names.positions_of(:schedule, schedules.map(schedule => schedule.id))
 
   var own_schedules = List.filled(tree.forest.size(), List<Schedule>())
   for at, schedule in schedules {
     invariant every node, own in own_schedules {
-      every listed in own { schedules.has(listed) and nodes.get(listed.category) == node }
+      every placed in own { schedules.has(placed) and nodes.get(placed.category) == node }
     }
 
     invariant every done in schedules[..at] {
@@ -87,7 +97,7 @@ pub fn FilePlan.new(categories: [Category], take schedules: List<Schedule>) -> F
 
   FilePlan {
     schedules,
-    ids,
+    categories,
     nodes,
     scheduled: Marks.new(tree.forest, own_schedules.map(own => own.size > 0)),
     own_schedules,

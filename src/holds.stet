@@ -69,8 +69,8 @@ spec fn is_index(by_target: Map<Target, List<Freeze>>, freezes: [Freeze]) -> Boo
 }
 
 pub spec fn HoldRegister.is_for(self, plan: FilePlan) -> Bool {
-  @held_categories.tree == plan.scheduled.tree and every node, id in plan.ids {
-    @held_categories.is_marked.get(node) == @by_target.has(:category(id))
+  @held_categories.tree == plan.scheduled.tree and every node, category in plan.categories {
+    @held_categories.is_marked.get(node) == @by_target.has(:category(category.id))
   }
 }
 
@@ -100,7 +100,7 @@ pub fn HoldRegister.new(holds: [Hold], plan: FilePlan) -> HoldRegister fails Pro
   }))
 
   by_target = index(freezes)
-  is_held = plan.ids.map(id => by_target.has(:category(id)))
+  is_held = plan.categories.map(category => by_target.has(:category(category.id)))
   HoldRegister { freezes, by_target, held_categories: Marks.new(plan.scheduled.tree, is_held) }
 }
 
@@ -173,7 +173,7 @@ fn HoldRegister.held_at_or_above(self, category: Id, plan: FilePlan) -> List<Tar
   }
 
   node = plan.nodes.get(category) else panic("a record's categories were checked")
-  @held_categories.at_or_above(node).map(above => Target.category(plan.ids[above]))
+  @held_categories.at_or_above(node).map(above => Target.category(plan.categories[above].id))
 }
 
 fn add_new(edit targets: List<Target>, more: [Target]) {

@@ -27,8 +27,21 @@ pub type Inventory {
 }
   claim @items.size == @tree.parents.size
   claim every id, node in @nodes { node < @items.size and @items[node].id == id }
+  claim every node, item in @items { @nodes.get(item.id) == node }
+  // Each item is in the container that it names, and no record is a container.
+  claim every node, parent in @tree.parents {
+    if parent is some(above) {
+      @items[node].inside == @items[above].id and @items[above].kind is not :record(_)
+    } else {
+      @items[node].inside is none
+    }
+  }
 
 pub fn Inventory.new(listed: [Item]) -> Inventory fails Problem {
+  claim if succeeds {
+    every item: Item { result.items.has(item) == listed.has(item) }
+  }
+
   arranged = outline.arrange(:item, listed.map(item => Link { id: item.id, parent: item.inside }))
   tree = take arranged.forest
   items = List.filled_by(tree.size(), node => listed[arranged.rows[node]])
