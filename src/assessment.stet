@@ -101,7 +101,8 @@ fn last_frozen_day(records: Archive, node: Size, on: Date) -> Rank {
 
 // Returns none if there's no such item.
 pub fn Assessment.standing(self, id: Id) -> Standing? {
-  claim result == @archive.inventory.nodes.get(id).map(node => @standing_at(node))
+  claim (result is none) == not @archive.inventory.nodes.has(id)
+  claim if @archive.inventory.nodes.get(id) is some(node) { result == @standing_at(node) }
 
   @standing_at(try @archive.inventory.nodes.get(id))
 }

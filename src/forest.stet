@@ -155,6 +155,18 @@ pub proof fn Forest.overlap_widens(self, inner: Int, outer: Int, other: Int) {
   claim if @is_within(inner, other) { @is_within(outer, other) or @is_within(other, outer) }
 }
 
+// A subtree is its top and the subtrees of its children.
+pub proof fn Forest.subtree_splits(self, inner: Int, outer: Int) {
+  claim @is_within(inner, outer)
+    == (inner == outer or any child, parent in @parents {
+      parent is some(above) and above == outer and @is_within(inner, child)
+    })
+
+  decreases inner
+
+  if @parents.get(inner) is some(some(above)) { @subtree_splits(above, outer) }
+}
+
 proof fn rises_to_the_root(parents: [Size?], values: [Int], outer: Int) {
   require values.size == parents.size, 0 <= outer < parents.size
   require every node, parent in parents {
