@@ -20,14 +20,15 @@ pub spec fn reports(events: [Event], event: Event, milestone: Milestone) -> Bool
     and every other in events { other.corrects != some(event.id) }
 }
 
+// Whether an occurrence says just what this event does.
+pub spec fn Occurrence.cites(self, event: Event) -> Bool {
+  event.id == @event and event.date == some(@date) and event.corrects == @corrects
+}
+
 // Whether `found` is the latest report of the milestone, or is none because there's no report.
 pub spec fn is_latest(events: [Event], milestone: Milestone, found: Occurrence?) -> Bool {
   if found is some(latest) {
-    (any event in events {
-      reports(events, event, milestone)
-        and event.id == latest.event
-        and event.date == some(latest.date)
-    })
+    (any event in events { reports(events, event, milestone) and latest.cites(event) })
       and every event in events {
         if reports(events, event, milestone) and event.date is some(date) {
           time.epoch_day(date) <= time.epoch_day(latest.date)
@@ -38,12 +39,57 @@ pub spec fn is_latest(events: [Event], milestone: Milestone, found: Occurrence?)
   }
 }
 
+// Whether an event would have counted in place of `counted`, had it not been corrected. If it was
+// `counted` that corrected it, that says so already.
+pub spec fn SetAside.cites(self, event: Event, events: [Event], counted: Occurrence?) -> Bool {
+  event.id == @event
+    and (any other in events {
+      other.id == @corrected_by and other.corrects == some(event.id)
+    })
+    and event.date is some(date)
+    and if counted is some(latest) {
+      time.epoch_day(date) > time.epoch_day(latest.date) and latest.event != @corrected_by
+    }
+}
+
+// Whether `listed` has each report of the milestone that was set aside, and nothing else.
+pub spec fn are_set_aside(
+  events: [Event],
+  milestone: Milestone,
+  counted: Occurrence?,
+  listed: [SetAside],
+) -> Bool {
+  every aside: SetAside {
+    listed.has(aside) == any event in events {
+      event.milestone == milestone and aside.cites(event, events, counted)
+    }
+  }
+}
+
+// Whether `corrections` gives the id of each corrected event's correction, and nothing else.
+spec fn are_corrections(corrections: Map<Id, Id>, events: [Event]) -> Bool {
+  (every event in events {
+    if event.corrects is some(corrected) { corrections.get(corrected) == event.id }
+  })
+    and every corrected, correction in corrections {
+      any event in events { event.id == correction and event.corrects == some(corrected) }
+    }
+}
+
 pub type EventLog {
   pub readonly events: List<Event>,
   occurrences: Map<Milestone, Occurrence>,
   set_aside: Map<Milestone, List<SetAside>>,
 }
   claim every milestone: Milestone { is_latest(@events, milestone, @occurrences.get(milestone)) }
+  claim every milestone: Milestone {
+    are_set_aside(
+      @events,
+      milestone,
+      @occurrences.get(milestone),
+      @set_aside.get(milestone) else [],
+    )
+  }
 
 pub fn EventLog.new(take events: List<Event>) -> EventLog fails Problem {
   claim if succeeds { result.events == old events }
@@ -63,16 +109,22 @@ pub fn EventLog.latest(self, milestone: Milestone) -> Occurrence? {
 
 // Lists the corrections that made the milestone earlier or undid it, apart from `latest` itself.
 pub fn EventLog.set_aside_for(self, milestone: Milestone) -> List<SetAside> {
+  claim are_set_aside(@events, milestone, @latest(milestone), result)
+
   @set_aside.get(milestone) else []
 }
 
 // Returns the id of each corrected event, with the id of its correction.
 fn checked_corrections(events: [Event]) -> Map<Id, Id> fails Problem {
+  claim if succeeds { are_corrections(result, events) }
+
   // Corrections in a circle would all cancel each other, and an earlier date might then count.
   _ = outline.arrange(:event, events.map(event => Link { id: event.id, parent: event.corrects }))
 
   var corrections = Map<Id, Id>()
-  for event in events {
+  for at, event in events {
+    invariant are_corrections(corrections, events[..at])
+
     if event.corrects is some(corrected) {
       if corrections.get(corrected) is some(rival) {
         fail Problem { subject: :event, id: event.id, fault: :rival_correction(rival) }
@@ -108,9 +160,7 @@ fn latest_occurrences(events: [Event]) -> Map<Milestone, Occurrence> {
   for at, event in events {
     invariant every milestone, latest in found {
       any earlier in events[..at] {
-        reports(events, earlier, milestone)
-          and earlier.id == latest.event
-          and earlier.date == some(latest.date)
+        reports(events, earlier, milestone) and latest.cites(earlier)
       }
     }
 
@@ -139,8 +189,29 @@ fn list_set_aside(
   corrections: Map<Id, Id>,
   occurrences: Map<Milestone, Occurrence>,
 ) -> Map<Milestone, List<SetAside>> {
+  proved require are_corrections(corrections, events)
+  claim every milestone: Milestone {
+    are_set_aside(events, milestone, occurrences.get(milestone), result.get(milestone) else [])
+  }
+
   var lists = Map<Milestone, List<SetAside>>()
-  for event in events {
+  for at, event in events {
+    invariant every milestone, listed in lists {
+      every aside in listed {
+        any done in events[..at] {
+          done.milestone == milestone and aside.cites(done, events, occurrences.get(milestone))
+        }
+      }
+    }
+
+    invariant every done in events[..at] {
+      every aside: SetAside {
+        if aside.cites(done, events, occurrences.get(done.milestone)) {
+          lists.get(done.milestone) is some(listed) and listed.has(aside)
+        }
+      }
+    }
+
     corrected_by = corrections.get(event.id) else continue
     date = event.date else continue
     counted = occurrences.get(event.milestone)
