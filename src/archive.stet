@@ -35,6 +35,11 @@ pub type Archive {
   claim @retention.tree == @inventory.tree and @own_terms.size == @inventory.items.size
   claim every node, own in @own_terms { is_latest_rank(own, @retention.values[node]) }
   claim every node, own in @own_terms { are_terms_of(own, node, @inventory, @plan, @log) }
+  claim every node, own in @own_terms {
+    every term: Term {
+      own.has(term) == has_term(node, term, @inventory, @plan, @log)
+    }
+  }
 
 // Whether an item has to stay for its own sake, leaving aside holds and what's inside it.
 pub spec fn stays(
@@ -50,6 +55,23 @@ pub spec fn stays(
   } else {
     every parent in inventory.tree.parents { parent != node }
   }
+}
+
+// Whether an item has this term for its own sake.
+pub spec fn has_term(
+  node: Int,
+  term: Term,
+  inventory: Inventory,
+  plan: FilePlan,
+  log: EventLog,
+) -> Bool {
+  opaque
+
+  item = inventory.items.get(node) else return false
+  if item.kind is :record(filing) { return term.is_of(filing, plan, log) }
+  term.basis is :empty_container
+    and term.end is :undetermined
+    and every parent in inventory.tree.parents { parent != node }
 }
 
 pub spec fn are_terms_of(
@@ -137,6 +159,7 @@ fn find_strays(freezes: [Freeze], stock: Inventory, plan: FilePlan, log: EventLo
 
 fn terms_of(node: Size, stock: Inventory, plan: FilePlan, log: EventLog) -> List<Term> {
   claim are_terms_of(result, node, stock, plan, log)
+  claim every term: Term { result.has(term) == has_term(node, term, stock, plan, log) }
 
   if stock.items[node].kind is :record(filing) { return terms.of_record(filing, plan, log) }
 

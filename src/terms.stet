@@ -68,7 +68,83 @@ pub spec fn any_lasts_to(terms: [Term], on: Date) -> Bool {
   any term in terms { term.end.lasts_to(on) }
 }
 
+// Whether this is how a period ends. It has no end yet only if it hasn't started, and lasts forever
+// only if it runs off the calendar.
+pub spec fn is_end_of(end: End, period: Period, start: Date?) -> Bool {
+  from = start else return end is :undetermined
+  match end {
+    :through(last) => period.ends_on(from, last)
+    :undetermined => false
+    :forever => every last: Date { not period.ends_on(from, last) }
+  }
+}
+
+// Whether a schedule counts from this start for a record, and so gives it this end.
+pub spec fn gives(
+  schedule: Schedule,
+  start: Start,
+  end: End,
+  filing: Filing,
+  log: EventLog,
+) -> Bool {
+  match schedule.retention {
+    :permanent => start is :not_needed and end is :forever
+    :after(:created, period) =>
+      start == :creation(filing.created) and is_end_of(end, period, filing.created)
+    :after(:event(kind, action), period) => if start is :milestone(milestone, latest, set_aside) {
+      filing.matters.has(milestone.matter)
+        and milestone.matter.kind == kind
+        and milestone.action == action
+        and latest == log.latest(milestone)
+        and set_aside == log.set_aside_for(milestone)
+        and is_end_of(end, period, latest?.date)
+    } else {
+      start is :no_matter
+        and end is :undetermined
+        and every matter in filing.matters { matter.kind != kind }
+    }
+  }
+}
+
+// Whether a record gets this term from one of the schedules of one of its categories.
+spec fn Term.is_from(
+  self,
+  schedule: Schedule,
+  category: Id,
+  filing: Filing,
+  log: EventLog,
+) -> Bool {
+  @basis is :schedule(cited, filed_under, start)
+    and cited == schedule
+    and filed_under == category
+    and gives(schedule, start, @end, filing, log)
+}
+
+// Whether a record gets this term from being filed under one category.
+pub spec fn Term.is_under(
+  self,
+  category: Id,
+  filing: Filing,
+  plan: FilePlan,
+  log: EventLog,
+) -> Bool {
+  if @basis is :schedule(schedule, _, _) {
+    plan.governs(schedule, category) and @is_from(schedule, category, filing, log)
+  } else {
+    @basis == :unscheduled(category)
+      and @end is :undetermined
+      and every schedule in plan.schedules { not plan.governs(schedule, category) }
+  }
+}
+
+// Whether a record has this term: all that it cites is so, and its end follows from that.
+pub spec fn Term.is_of(self, filing: Filing, plan: FilePlan, log: EventLog) -> Bool {
+  if filing.categories.size == 0 { return @basis is :unfiled and @end is :undetermined }
+  any category in filing.categories { @is_under(category, filing, plan, log) }
+}
+
 pub fn of_record(filing: Filing, plan: FilePlan, log: EventLog) -> List<Term> {
+  claim every term: Term { result.has(term) == term.is_of(filing, plan, log) }
   claim result.size > 0
   claim every on: Date {
     any_lasts_to(result, on) == is_retained(filing, plan, log, on)
@@ -82,6 +158,11 @@ pub fn of_record(filing: Filing, plan: FilePlan, log: EventLog) -> List<Term> {
         == any done in filing.categories[..at] { is_kept_under(done, filing, plan, log, on) }
     }
 
+    invariant every term: Term {
+      terms.has(term)
+        == any done in filing.categories[..at] { term.is_under(done, filing, plan, log) }
+    }
+
     terms.append(of_category(category, filing, plan, log))
   }
 
@@ -89,6 +170,10 @@ pub fn of_record(filing: Filing, plan: FilePlan, log: EventLog) -> List<Term> {
 }
 
 fn of_category(category: Id, filing: Filing, plan: FilePlan, log: EventLog) -> List<Term> {
+  claim every term: Term {
+    result.has(term) == term.is_under(category, filing, plan, log)
+  }
+
   claim result.size > 0
   claim every on: Date {
     any_lasts_to(result, on) == is_kept_under(category, filing, plan, log, on)
@@ -105,6 +190,10 @@ fn of_category(category: Id, filing: Filing, plan: FilePlan, log: EventLog) -> L
       any_lasts_to(terms, on) == any done in schedules[..at] { keeps(done, filing, log, on) }
     }
 
+    invariant every term: Term {
+      terms.has(term) == any done in schedules[..at] { term.is_from(done, category, filing, log) }
+    }
+
     terms.append(of_schedule(schedule, category, filing, log))
   }
 
@@ -112,6 +201,10 @@ fn of_category(category: Id, filing: Filing, plan: FilePlan, log: EventLog) -> L
 }
 
 fn of_schedule(schedule: Schedule, category: Id, filing: Filing, log: EventLog) -> List<Term> {
+  claim every term: Term {
+    result.has(term) == term.is_from(schedule, category, filing, log)
+  }
+
   claim result.size > 0
   claim every on: Date { any_lasts_to(result, on) == keeps(schedule, filing, log, on) }
 
@@ -140,6 +233,7 @@ fn of_schedule(schedule: Schedule, category: Id, filing: Filing, log: EventLog) 
 }
 
 fn end_of(period: Period, start: Date?) -> End {
+  claim every end: End { (result == end) == is_end_of(end, period, start) }
   claim every on: Date { result.lasts_to(on) == is_unexpired(period, start, on) }
 
   from = start else return :undetermined
