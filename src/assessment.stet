@@ -50,19 +50,47 @@ pub spec fn Assessment.overlap(self, one: Int, other: Int) -> Bool {
 }
 
 // Whether a hold in force selects the item, something inside it, or a container that it's in.
-pub spec fn Assessment.is_held(self, node: Int) -> Bool {
+pub spec fn Assessment.is_held(self, node: Int, day: Date) -> Bool {
   any other in 0..@archive.inventory.items.size {
     @overlap(node, other) and any freeze in @archive.register.freezes {
-      is_on_item(freeze, @archive, other) and freeze.is_in_force(@on)
+      is_on_item(freeze, @archive, other) and freeze.is_in_force(day)
     }
   }
 }
 
 // Whether the item, or anything inside it, would have to stay even with no holds.
-pub spec fn Assessment.is_retained(self, node: Int) -> Bool {
+pub spec fn Assessment.is_retained(self, node: Int, day: Date) -> Bool {
   any inner in 0..@archive.inventory.items.size {
     @archive.inventory.tree.is_within(inner, node)
-      and archive.stays(inner, @archive.inventory, @archive.plan, @archive.log, @on)
+      and archive.stays(inner, @archive.inventory, @archive.plan, @archive.log, day)
+  }
+}
+
+// Whether no term of the item, or of anything inside it, ends later than this.
+pub spec fn Assessment.is_latest_end(self, node: Int, end: End) -> Bool {
+  every inner, own in @archive.own_terms {
+    if @archive.inventory.tree.is_within(inner, node) {
+      every term in own { not term.end.outlasts(end) }
+    }
+  }
+}
+
+// Whether the item, or something inside it, has a term with this end.
+pub spec fn Assessment.has_end(self, node: Int, end: End) -> Bool {
+  any inner, own in @archive.own_terms {
+    @archive.inventory.tree.is_within(inner, node) and any term in own { term.end == end }
+  }
+}
+
+// Whether something kept the item on the day before `since`, and nothing has kept it after that.
+pub spec fn Assessment.is_free_since(self, node: Int, since: Date) -> Bool {
+  opaque
+
+  time.epoch_day(since) <= time.epoch_day(@on) and every day: Date {
+    if time.epoch_day(since) - 1 <= time.epoch_day(day) <= time.epoch_day(@on) {
+      (@is_held(node, day) or @is_retained(node, day))
+        == (time.epoch_day(day) < time.epoch_day(since))
+    }
   }
 }
 
@@ -109,23 +137,28 @@ pub fn Assessment.standing(self, id: Id) -> Standing? {
 
 fn Assessment.standing_at(self, node: Size) -> Standing {
   require node < @archive.inventory.items.size
-  claim (result is :may_go(_)) == (not @is_held(node) and not @is_retained(node))
-  claim (result is :held(_)) == @is_held(node)
-  claim (result is :retained(_) | :held(some(_))) == @is_retained(node)
+  claim (result is :may_go(_)) == (not @is_held(node, @on) and not @is_retained(node, @on))
+  claim (result is :held(_)) == @is_held(node, @on)
+  claim (result is :retained(_) | :held(some(_))) == @is_retained(node, @on)
 
   // The latest date wins.
   claim if result is :retained(end) | :held(some(end)) {
-    end.rank() == @archive.retention.highest[node]
+    @has_end(node, end) and @is_latest_end(node, end)
   }
+
+  claim if result is :may_go(since) { @is_free_since(node, since) }
 
   today = @on.day_number()
   retained_to = @archive.retention.highest[node]
   held_to = @last_held_day(node)
-  proof retained_by_rank(self, node)
+  proof retained_by_rank(self, node, @on)
   retained: End? = if retained_to >= today { End.of_rank(retained_to) } else { none }
+  proof if retained is some(end) { end_by_rank(self, node, end) }
   if held_to == today { return :held(retained) }
   if retained is some(end) { return :retained(end) }
-  :may_go(Date.from_day_number(max(retained_to, held_to) + 1))
+  since = Date.from_day_number(max(retained_to, held_to) + 1)
+  proof since_by_rank(self, node, held_to, since)
+  :may_go(since)
 }
 
 // The last day up to `on` that a hold was on the item, its contents or a container that it's in.

@@ -92,3 +92,17 @@ pub spec fn End.lasts_to(self, on: Date) -> Bool {
 pub proof fn ranks_compare_with_dates(end: End, on: Date) {
   claim end.lasts_to(on) == (end.rank() >= on.day_number())
 }
+
+// Whether something with this end is kept longer than something with the other.
+pub spec fn End.outlasts(self, other: End) -> Bool {
+  match self {
+    :through(last) => other is :through(sooner) and time.epoch_day(sooner) < time.epoch_day(last)
+    :undetermined => other is :through(_)
+    :forever => other is not :forever
+  }
+}
+
+pub proof fn ranks_compare_as_ends(one: End, other: End) {
+  claim one.outlasts(other) == (one.rank() > other.rank())
+  claim (one == other) == (one.rank() == other.rank())
+}

@@ -8,15 +8,6 @@ pub data HoldReason { item: Id, freeze: Freeze }
 
 pub data Explanation { standing: Standing, terms: List<TermReason>, holds: List<HoldReason> }
 
-// Whether no term of the item, or of anything inside it, ends later than this one.
-pub spec fn Assessment.is_latest_term(self, node: Int, term: Term) -> Bool {
-  every inner, own in @archive.own_terms {
-    if @archive.inventory.tree.is_within(inner, node) {
-      every other in own { other.end.rank() <= term.end.rank() }
-    }
-  }
-}
-
 pub spec fn Assessment.is_term_of(self, node: Int, reason: TermReason) -> Bool {
   @archive.inventory.items.get(node)?.id == reason.item
     and @archive.own_terms.get(node) is some(own)
@@ -45,8 +36,8 @@ pub spec fn Assessment.reaches(self, node: Int, reason: HoldReason) -> Bool {
 // The latest terms decide, unless they've run out and only a hold keeps the item.
 pub spec fn Assessment.term_decides(self, node: Int, reason: TermReason) -> Bool {
   @includes(node, reason)
-    and @is_latest_term(node, reason.term)
-    and (@is_retained(node) or not @is_held(node))
+    and @is_latest_end(node, reason.term.end)
+    and (@is_retained(node, @on) or not @is_held(node, @on))
 }
 
 // Each hold in force decides. A lifted one does only if it kept the item until the day before it
@@ -55,7 +46,8 @@ pub spec fn hold_decides(freeze: Freeze, standing: Standing, on: Date) -> Bool {
   match standing {
     :held(_) => freeze.is_in_force(on)
     :retained(_) => false
-    :may_go(since) => freeze.last_day_by(on) + 1 == since.day_number()
+    :may_go(since) =>
+      freeze.lifted is some(last) and time.epoch_day(last) + 1 == time.epoch_day(since)
   }
 }
 
@@ -87,7 +79,7 @@ pub fn Assessment.explain(self, id: Id) -> Explanation? {
 fn Assessment.latest_terms(self, node: Size) -> List<TermReason> {
   require node < @archive.inventory.items.size
   claim every reason: TermReason {
-    result.has(reason) == (@includes(node, reason) and @is_latest_term(node, reason.term))
+    result.has(reason) == (@includes(node, reason) and @is_latest_end(node, reason.term.end))
   }
 
   latest = @archive.retention.highest[node]
@@ -104,7 +96,7 @@ fn Assessment.latest_terms(self, node: Size) -> List<TermReason> {
   }
 
   prove every reason: TermReason {
-    reasons.has(reason) == (@includes(node, reason) and @is_latest_term(node, reason.term))
+    reasons.has(reason) == (@includes(node, reason) and @is_latest_end(node, reason.term.end))
   } by {
     latest_by_rank(self, node, reason, summits)
   }

@@ -34,9 +34,20 @@ pub spec fn Freeze.is_in_force(self, on: Date) -> Bool {
     and if @lifted is some(lifted) { time.epoch_day(on) <= time.epoch_day(lifted) }
 }
 
+pub spec fn Freeze.is_ever_in_force(self) -> Bool { @is_in_force(@placed) }
+
 // Returns the last day up to `on` that the hold was in force, or no_rank if it hadn't been placed.
 pub fn Freeze.last_day_by(self, on: Date) -> Rank {
   claim (result == on.day_number()) == @is_in_force(on)
+  claim every day: Date {
+    if @is_in_force(day) and time.epoch_day(day) <= time.epoch_day(on) {
+      time.epoch_day(day) <= result
+    }
+  }
+
+  claim every day: Date {
+    if @is_ever_in_force() and time.epoch_day(day) == result { @is_in_force(day) }
+  }
 
   if @placed.day_number() > on.day_number() { return no_rank }
   min((@lifted else on).day_number(), on.day_number())
@@ -58,6 +69,7 @@ pub type HoldRegister {
   held_categories: Marks,
 }
   claim is_index(@by_target, @freezes)
+  claim every freeze in @freezes { freeze.is_ever_in_force() }
 
 spec fn is_index(by_target: Map<Target, List<Freeze>>, freezes: [Freeze]) -> Bool {
   (every freeze in freezes {
@@ -105,6 +117,12 @@ pub fn HoldRegister.new(holds: [Hold], plan: FilePlan) -> HoldRegister fails Pro
 }
 
 fn check(holds: [Hold]) fails Problem {
+  claim if succeeds {
+    every hold in holds {
+      if hold.lifted is some(lifted) { time.epoch_day(hold.placed) <= time.epoch_day(lifted) }
+    }
+  }
+
   _ = names.positions_of(:hold, holds.map(hold => hold.id))
   for hold in holds {
     if hold.targets.is_empty() {

@@ -16,7 +16,7 @@ spec fn is_nesting(chain: [Item], entries: Entries) -> Bool {
 
 // Whether the item with this id would have to stay even with no holds.
 spec fn is_retained(assessed: Assessment, id: Id) -> Bool {
-  assessed.archive.inventory.nodes.get(id) is some(node) and assessed.is_retained(node)
+  assessed.archive.inventory.nodes.get(id) is some(node) and assessed.is_retained(node, assessed.on)
 }
 
 // No item is lost, and none is made up.
@@ -61,7 +61,8 @@ pub proof fn contents_retain_a_container(entries: Entries, assessed: Assessment,
     }
 
     prove every node, item in stock.items {
-      entries.items.has(item) and is_retained(assessed, item.id) == assessed.is_retained(node)
+      entries.items.has(item)
+        and is_retained(assessed, item.id) == assessed.is_retained(node, assessed.on)
     }
   }
 }
@@ -110,10 +111,10 @@ proof fn retention_splits(assessed: Assessment, outer: Size) {
 
   require outer < records.inventory.items.size
 
-  claim assessed.is_retained(outer)
+  claim assessed.is_retained(outer, assessed.on)
     == (archive.stays(outer, records.inventory, records.plan, records.log, assessed.on)
       or any child, parent in records.inventory.tree.parents {
-        parent == outer and assessed.is_retained(child)
+        parent == outer and assessed.is_retained(child, assessed.on)
       })
 
   prove every inner in 0..records.inventory.items.size {
