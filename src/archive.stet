@@ -3,7 +3,7 @@ import time { Date }
 import ./calendar { Rank, no_rank }
 import ./events { Event, EventLog }
 import ./file_plan { Category, FilePlan, Schedule }
-import ./holds { Freeze, Hold, HoldRegister }
+import ./holds { Freeze, Hold, HoldRegister, Target }
 import ./inventory { Inventory, Item }
 import ./matters { Matter }
 import ./names { Fault, Id, Problem }
@@ -40,6 +40,7 @@ pub type Archive {
       own.has(term) == has_term(node, term, @inventory, @plan, @log)
     }
   }
+  claim are_strays(@stray_freezes, @register.freezes, @inventory, @plan, @log)
 
 // Whether an item has to stay for its own sake, leaving aside holds and what's inside it.
 pub spec fn stays(
@@ -91,6 +92,53 @@ pub spec fn is_latest_rank(own: [Term], rank: Rank) -> Bool {
     and (rank == no_rank or any term in own { term.end.rank() == rank })
 }
 
+// Whether a target names one of the items or categories, or a matter that's mentioned somewhere.
+pub spec fn is_known(
+  target: Target,
+  items: [Item],
+  categories: [Category],
+  events: [Event],
+) -> Bool {
+  match target {
+    :item(id) => any item in items { item.id == id }
+    :category(id) => any category in categories { category.id == id }
+    :matter(matter) => is_mentioned(matter, items, events)
+  }
+}
+
+pub spec fn is_mentioned(matter: Matter, items: [Item], events: [Event]) -> Bool {
+  (any event in events { event.milestone.matter == matter })
+    or any item in items { item.kind is :record(filing) and filing.matters.has(matter) }
+}
+
+// What's said of a hold whose target isn't known.
+pub spec fn complaint_about(target: Target) -> Fault {
+  match target {
+    :item(id) => :unknown(:item, id)
+    :category(id) => :unknown(:category, id)
+    :matter(matter) => :unknown_matter(matter)
+  }
+}
+
+// Whether `strays` has each freeze whose target isn't known, and nothing else.
+pub spec fn are_strays(
+  strays: [Stray],
+  freezes: [Freeze],
+  stock: Inventory,
+  plan: FilePlan,
+  log: EventLog,
+) -> Bool {
+  opaque
+
+  (every stray in strays {
+    freezes.has(stray.freeze) and stray.fault == complaint_about(stray.freeze.target)
+  })
+    and every freeze in freezes {
+      is_known(freeze.target, stock.items, plan.categories, log.events)
+        == every stray in strays { stray.freeze != freeze }
+    }
+}
+
 // Whether the archive has all of the entries, unchanged, and no others.
 pub spec fn Archive.is_of(self, entries: Entries) -> Bool {
   (every category: Category {
@@ -139,12 +187,9 @@ fn check_filings(stock: Inventory, plan: FilePlan) fails Problem {
 }
 
 fn find_strays(freezes: [Freeze], stock: Inventory, plan: FilePlan, log: EventLog) -> List<Stray> {
-  var mentioned = Set<Matter>()
-  for event in log.events { mentioned.add(event.milestone.matter) }
-  for item in stock.items {
-    if item.kind is :record(filing) { mentioned.extend(filing.matters) }
-  }
+  claim are_strays(result, freezes, stock, plan, log)
 
+  mentioned = mentioned_matters(stock.items, log.events)
   freezes.filter_map(freeze => {
     fault: Fault = match freeze.target {
       :item(id) if not stock.nodes.has(id) => :unknown(:item, id)
@@ -155,6 +200,18 @@ fn find_strays(freezes: [Freeze], stock: Inventory, plan: FilePlan, log: EventLo
 
     Stray { freeze, fault }
   })
+}
+
+fn mentioned_matters(items: [Item], events: [Event]) -> Set<Matter> {
+  claim every matter: Matter { result.has(matter) == is_mentioned(matter, items, events) }
+
+  var mentioned = Set<Matter>()
+  for event in events { mentioned.add(event.milestone.matter) }
+  for item in items {
+    if item.kind is :record(filing) { mentioned.extend(filing.matters) }
+  }
+
+  mentioned
 }
 
 fn terms_of(node: Size, stock: Inventory, plan: FilePlan, log: EventLog) -> List<Term> {

@@ -94,9 +94,29 @@ pub spec fn Assessment.is_free_since(self, node: Int, since: Date) -> Bool {
   }
 }
 
+// Whether a hold is in force on something that isn't known.
+pub spec fn is_stray(freeze: Freeze, records: Archive, on: Date) -> Bool {
+  freeze.is_in_force(on)
+    and not archive.is_known(
+      freeze.target, records.inventory.items, records.plan.categories, records.log.events,
+    )
+}
+
+pub spec fn has_no_strays(records: Archive, on: Date) -> Bool {
+  every freeze in records.register.freezes { not is_stray(freeze, records, on) }
+}
+
 // Fails if a hold in force names something unknown, since what it was meant for would be released.
 pub fn Assessment.new(records: Archive, on: Date) -> Assessment fails Problem {
-  claim fails == records.stray_freezes.any(stray => stray.freeze.is_in_force(on))
+  claim succeeds == has_no_strays(records, on)
+  claim if fails problem {
+    problem.subject is :hold and any freeze in records.register.freezes {
+      is_stray(freeze, records, on)
+        and problem.id == freeze.hold
+        and problem.fault == archive.complaint_about(freeze.target)
+    }
+  }
+
   claim if succeeds { identical(result.archive, records) and result.on == on }
 
   for stray in records.stray_freezes {

@@ -1,9 +1,10 @@
 // The rules in NOTES.md, stated of the entries as an office wrote them, and not of the trees and
 // indexes that are built from those. `Archive.new` proves the `is_of` that each rule starts from.
+import time { Date }
 import ./archive { Archive, Entries }
 import ./assessment { Assessment }
 import ./file_plan { Category, Schedule }
-import ./holds { Hold }
+import ./holds { Hold, Target }
 import ./inventory { Item }
 import ./names { Id }
 
@@ -94,6 +95,24 @@ pub proof fn categories_are_under_their_parents(
   claim records.plan.is_under(category.id, outer)
     == (category.id == outer
       or category.parent is some(parent) and records.plan.is_under(parent, outer))
+}
+
+// A date is refused just if a hold that's in force on it names something that wasn't entered.
+pub proof fn misspelled_holds_are_refused(entries: Entries, records: Archive, on: Date) {
+  require records.is_of(entries)
+  claim assessment.has_no_strays(records, on) == every hold in entries.holds {
+    every target in hold.targets {
+      if hold.freeze(target).is_in_force(on) {
+        archive.is_known(target, entries.items, entries.categories, entries.events)
+      }
+    }
+  }
+
+  prove every target: Target {
+    archive.is_known(target, entries.items, entries.categories, entries.events) == archive.is_known(
+      target, records.inventory.items, records.plan.categories, records.log.events,
+    )
+  }
 }
 
 proof fn nesting_is_in_the_tree(entries: Entries, records: Archive, chain: [Item]) {
