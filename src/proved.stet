@@ -1,12 +1,18 @@
 // The rules in NOTES.md, stated of the entries as an office wrote them, and not of the trees and
 // indexes that are built from those. `Archive.new` proves the `is_of` that each rule starts from.
+part proved_lemmas
+
 import time { Date }
 import ./archive { Archive, Entries }
 import ./assessment { Assessment }
+import ./calendar { Period }
+import ./events { EventLog }
 import ./file_plan { Category, Schedule }
 import ./holds { Hold, Target }
-import ./inventory { Item }
+import ./inventory { Filing, Item }
+import ./matters { Milestone }
 import ./names { Id }
+import ./terms
 
 // Whether these are listed items, each of which is directly inside the next.
 spec fn is_nesting(chain: [Item], entries: Entries) -> Bool {
@@ -97,6 +103,108 @@ pub proof fn categories_are_under_their_parents(
       or category.parent is some(parent) and records.plan.is_under(parent, outer))
 }
 
+// A hold in force freezes what it selects, all that's inside that and the containers around it,
+// whatever has become of the other holds.
+pub proof fn holds_freeze_nested_items(
+  entries: Entries,
+  assessed: Assessment,
+  hold: Hold,
+  target: Target,
+  chain: [Item],
+) {
+  require assessed.archive.is_of(entries), is_nesting(chain, entries)
+  require entries.holds.has(hold),
+    hold.targets.has(target),
+    hold.freeze(target).is_in_force(assessed.on)
+  require holds.selects(target, chain[0], assessed.archive.plan)
+    or holds.selects(target, chain[chain.size - 1], assessed.archive.plan)
+  claim assessed.standing(chain[0].id) is some(:held(_))
+  claim assessed.standing(chain[chain.size - 1].id) is some(:held(_))
+
+  nesting_is_in_the_tree(entries, assessed.archive, chain)
+  stock = assessed.archive.inventory
+  if stock.nodes.get(chain[0].id) is some(inner)
+      and stock.nodes.get(chain[chain.size - 1].id) is some(outer) {
+    prove stock.items[inner] == chain[0] and stock.items[outer] == chain[chain.size - 1]
+    prove assessment.is_on_item(hold.freeze(target), assessed.archive, inner)
+      or assessment.is_on_item(hold.freeze(target), assessed.archive, outer)
+    prove assessed.is_held(inner, assessed.on) and assessed.is_held(outer, assessed.on)
+  }
+}
+
+// Whether more than a whole period lies between two dates, as one would count it on a wall
+// calendar. This doesn't use the program's rule for short months, and so is a check on it.
+spec fn has_passed(period: Period, start: Date, on: Date) -> Bool {
+  if period.unit is :days {
+    return time.epoch_day(on) - time.epoch_day(start) > period.count
+  }
+
+  needed = if period.unit is :years { period.count * 12 } else { period.count }
+  months = (on.year - start.year) * 12 + on.month - start.month
+  months > needed or months == needed and on.day > start.day
+}
+
+// Whether the milestone has been reported, and the period has passed since every report that
+// stands.
+spec fn has_passed_since(period: Period, milestone: Milestone, entries: Entries, on: Date) -> Bool {
+  (any event in entries.events { events.reports(entries.events, event, milestone) })
+    and every event in entries.events {
+      if events.reports(entries.events, event, milestone) and event.date is some(date) {
+        has_passed(period, date, on)
+      }
+    }
+}
+
+spec fn has_run_out(schedule: Schedule, filing: Filing, entries: Entries, on: Date) -> Bool {
+  match schedule.retention {
+    :permanent => false
+    :after(:created, period) => filing.created is some(date) and has_passed(period, date, on)
+    :after(:event(kind, action), period) => (any matter in filing.matters { matter.kind == kind })
+      and every matter in filing.matters {
+        if matter.kind == kind {
+          has_passed_since(period, Milestone { matter, action }, entries, on)
+        }
+      }
+  }
+}
+
+// No record goes early, or without a schedule that lets it, and none is retained once they all do.
+pub proof fn records_serve_their_time(
+  entries: Entries,
+  assessed: Assessment,
+  record: Item,
+  filing: Filing,
+) {
+  spec plan = assessed.archive.plan
+
+  require assessed.archive.is_of(entries), entries.items.has(record), record.kind == :record(filing)
+
+  claim is_retained(assessed, record.id)
+    != (filing.categories.size > 0 and every category in filing.categories {
+      (any schedule in entries.schedules { plan.governs(schedule, category) })
+        and every schedule in entries.schedules {
+          if plan.governs(schedule, category) {
+            has_run_out(schedule, filing, entries, assessed.on)
+          }
+        }
+    })
+
+  log = assessed.archive.log
+  stock = assessed.archive.inventory
+  if stock.nodes.get(record.id) is some(node) {
+    retention_splits(assessed, node)
+    prove stock.items[node] == record
+    prove is_retained(assessed, record.id) == terms.is_retained(filing, plan, log, assessed.on)
+  }
+
+  prove every schedule in entries.schedules {
+    terms.keeps(schedule, filing, log, assessed.on)
+      != has_run_out(schedule, filing, entries, assessed.on)
+  } by {
+    schedules_keep_until_they_run_out(schedule, filing, entries, log, assessed.on)
+  }
+}
+
 // A date is refused just if a hold that's in force on it names something that wasn't entered.
 pub proof fn misspelled_holds_are_refused(entries: Entries, records: Archive, on: Date) {
   require records.is_of(entries)
@@ -112,36 +220,5 @@ pub proof fn misspelled_holds_are_refused(entries: Entries, records: Archive, on
     archive.is_known(target, entries.items, entries.categories, entries.events) == archive.is_known(
       target, records.inventory.items, records.plan.categories, records.log.events,
     )
-  }
-}
-
-proof fn nesting_is_in_the_tree(entries: Entries, records: Archive, chain: [Item]) {
-  require records.is_of(entries), is_nesting(chain, entries)
-  claim records.inventory.nodes.get(chain[0].id) is some(inner)
-    and records.inventory.nodes.get(chain[chain.size - 1].id) is some(outer)
-    and records.inventory.tree.is_within(inner, outer)
-  decreases chain.size
-
-  if chain.size > 1 { nesting_is_in_the_tree(entries, records, chain[1..]) }
-}
-
-proof fn retention_splits(assessed: Assessment, outer: Size) {
-  spec records = assessed.archive
-
-  require outer < records.inventory.items.size
-
-  claim assessed.is_retained(outer, assessed.on)
-    == (archive.stays(outer, records.inventory, records.plan, records.log, assessed.on)
-      or any child, parent in records.inventory.tree.parents {
-        parent == outer and assessed.is_retained(child, assessed.on)
-      })
-
-  prove every inner in 0..records.inventory.items.size {
-    records.inventory.tree.is_within(inner, outer)
-      == (inner == outer or any child, parent in records.inventory.tree.parents {
-        parent == outer and records.inventory.tree.is_within(inner, child)
-      })
-  } by {
-    records.inventory.tree.subtree_splits(inner, outer)
   }
 }
