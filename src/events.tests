@@ -67,3 +67,10 @@ test "events that have no single meaning are refused" {
     ..,
   }
 }
+
+test "of two reports on the latest date, the first listed is cited" {
+  first = ended("E1", "case:a", "2020-01-01")
+  second = ended("E2", "case:a", "2020-01-01")
+  expect EventLog.new([first, second]).latest(ending("case:a"))?.event == "E1"
+  expect EventLog.new([second, first]).latest(ending("case:a"))?.event == "E2"
+}

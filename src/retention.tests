@@ -127,45 +127,92 @@ fn is_in(office: Entries, inner: Item, outer: Item) -> Bool {
     or office.items.any(box => inner.inside == box.id and is_in(office, box, outer))
 }
 
-fn schedule_ends(office: Entries, filing: Filing, retention: Retention) -> List<Text> {
-  :after(trigger, period) = retention else return [forever]
-  :event(kind, action) = trigger else return [model_end(filing.created, period)]
-  ends = filing.matters.filter(about => about.kind == kind).map(about => {
-    counted = office.events.filter(
-      event => event.milestone == Milestone { matter: about, action }
-        and not office.events.any(other => other.corrects == event.id)
-    )
-    model_end(counted.filter_map(event => event.date).max(), period)
+// Words a start that's an event. Both the model and the library's answer go through this.
+fn event_start(
+  milestone: Milestone,
+  event: Id?,
+  day: Date?,
+  corrects: Id?,
+  set_aside: [Text],
+) -> Text {
+  "{milestone} on {day_text(day)} by {event else "none"} correcting {corrects else "none"}, {set_aside.sorted()} set aside"
+}
+
+fn day_text(day: Date?) -> Text {
+  if day is some(known) { "{known}" } else { "no date" }
+}
+
+fn correction_of(office: Entries, event: Event) -> Id? {
+  office.events.first_where(other => other.corrects == event.id)?.id
+}
+
+// Returns the words for a milestone's events, and the date that counts.
+fn model_start(office: Entries, milestone: Milestone) -> (Text, Date?) {
+  reports = office.events.filter(event => event.milestone == milestone and event.date is not none)
+  standing = reports.filter(event => correction_of(office, event) is none)
+  latest = standing.filter_map(event => event.date).max()
+  cited = standing.first_where(event => event.date == latest)
+  set_aside = reports.filter_map(event => {
+    correction = try correction_of(office, event)
+    day = try event.date
+    if correction == cited?.id or latest is some(last) and day <= last { return none }
+    "{event.id} by {correction}"
   })
 
-  if ends.is_empty() { [undetermined] } else { ends }
+  (event_start(milestone, cited?.id, latest, cited?.corrects, set_aside), latest)
+}
+
+// Returns each start that a schedule counts from, with the end that it gives.
+fn starts_and_ends(office: Entries, filing: Filing, retention: Retention) -> List<(Text, Text)> {
+  :after(trigger, period) = retention else return [("no start", forever)]
+  :event(kind, action) = trigger
+    else return [("creation on {day_text(filing.created)}", model_end(filing.created, period))]
+
+  found = filing.matters.filter(about => about.kind == kind).map(about => {
+    (start, day) = model_start(office, Milestone { matter: about, action })
+    (start, model_end(day, period))
+  })
+
+  if found.is_empty() { [("no matter", undetermined)] } else { found }
+}
+
+fn unruled(item: Item, rule: Str) -> List<Keeping> {
+  [Keeping { item: item.id, rule, end: undetermined }]
 }
 
 fn keepings(office: Entries, item: Item) -> List<Keeping> {
-  unruled = Keeping { item: item.id, rule: "none", end: undetermined }
   :record(filing) = item.kind else {
-    return if office.items.any(other => other.inside == item.id) { [] } else { [unruled] }
+    return if office.items.any(other => other.inside == item.id) {
+      []
+    } else {
+      unruled(item, "empty")
+    }
   }
 
-  if filing.categories.is_empty() { return [unruled] }
+  if filing.categories.is_empty() { return unruled(item, "unfiled") }
   filing.categories.flat_map(filed => {
     owner = lineage(office, filed)
         .first_where(id => office.schedules.any(rule => rule.category == id))
-      else return [unruled]
+      else return unruled(item, "no schedule for {filed}")
     office.schedules
       .filter(rule => rule.category == owner)
-      .flat_map(rule => schedule_ends(office, filing, rule.retention)
-        .map(end => Keeping { item: item.id, rule: rule.id, end }))
+      .flat_map(
+        rule => starts_and_ends(office, filing, rule.retention).map(((start, end)) => Keeping {
+          item: item.id,
+          rule: "{rule.id} of {owner} for {filed} from {start}",
+          end,
+        })
+      )
   })
 }
 
-fn is_selected(office: Entries, item: Item, hold: Hold) -> Bool {
-  hold.targets.has(:item(item.id))
+fn is_selected(office: Entries, item: Item, target: Target) -> Bool {
+  target == :item(item.id)
     or item.kind is :record(filing)
-      and (filing.matters.any(about => hold.targets.has(:matter(about)))
+      and (filing.matters.any(about => target == :matter(about))
         or filing.categories
           .flat_map(filed => lineage(office, filed))
-          .any(id => hold.targets.has(:category(id))))
+          .any(id => target == :category(id)))
 }
 
 // A standing and its reasons, in a form that both the model and the library can be put in.
@@ -176,19 +223,22 @@ fn model_answer(office: Entries, item: Item, on: Date) -> Answer {
     .filter(inner => is_in(office, inner, item))
     .flat_map(inner => keepings(office, inner))
   end = all.map(keeping => keeping.end).max() else panic("every item has a term")
-  rules =
-    all.filter(keeping => keeping.end == end).map(keeping => "{keeping.rule} on {keeping.item}")
+  rules = all
+    .filter(keeping => keeping.end == end)
+    .map(keeping => "{keeping.rule} to {end} on {keeping.item}")
 
   var in_force = List<Text>(), lifted = List<(Text, Text)>()
   for other in office.items {
     if not is_in(office, other, item) and not is_in(office, item, other) { continue }
     for hold in office.holds {
-      if hold.placed > on or not is_selected(office, other, hold) { continue }
-      reason = "{hold.id} on {other.id}"
-      if hold.lifted is some(last) and last < on {
-        lifted.push(("{last}", reason))
-      } else {
-        in_force.push(reason)
+      for target in hold.targets {
+        if hold.placed > on or not is_selected(office, other, target) { continue }
+        reason = "{hold.id} of {target} from {hold.placed} to {day_text(hold.lifted)} on {other.id}"
+        if hold.lifted is some(last) and last < on {
+          lifted.push(("{last}", reason))
+        } else {
+          in_force.push(reason)
+        }
       }
     }
   }
@@ -217,6 +267,35 @@ fn end_text(end: End) -> Text {
   }
 }
 
+fn start_text(start: terms.Start) -> Text {
+  match start {
+    :not_needed => "no start"
+    :creation(day) => "creation on {day_text(day)}"
+    :no_matter => "no matter"
+    :milestone(milestone, latest, set_aside) => event_start(
+      milestone,
+      latest?.event,
+      latest?.date,
+      latest?.corrects,
+      set_aside.map(aside => "{aside.event} by {aside.corrected_by}"),
+    )
+  }
+}
+
+fn basis_text(basis: terms.Basis) -> Text {
+  match basis {
+    :schedule(rule, filed, start) =>
+      "{rule.id} of {rule.category} for {filed} from {start_text(start)}"
+    :unscheduled(filed) => "no schedule for {filed}"
+    :unfiled => "unfiled"
+    :empty_container => "empty"
+  }
+}
+
+fn freeze_text(freeze: Freeze) -> Text {
+  "{freeze.hold} of {freeze.target} from {freeze.placed} to {day_text(freeze.lifted)}"
+}
+
 fn answer_of(told: Explanation) -> Answer {
   standing = match told.standing {
     :may_go(since) => "may go since {since}"
@@ -226,17 +305,15 @@ fn answer_of(told: Explanation) -> Answer {
   }
 
   rules = told.terms.map(
-    reason => "{if reason.term.basis is :schedule(rule, _, _) { rule.id[..] } else { "none" }} on {reason.item}"
+    reason => "{basis_text(reason.term.basis)} to {end_text(reason.term.end)} on {reason.item}"
   )
-  Answer {
-    standing,
-    reasons: Set.of(rules + told.holds.map(reason => "{reason.freeze.hold} on {reason.item}")),
-  }
+  freezes = told.holds.map(reason => "{freeze_text(reason.freeze)} on {reason.item}")
+  Answer { standing, reasons: Set.of(rules + freezes) }
 }
 
-// Returns how many times an item could go.
-fn compare_with_model(seed: u32) -> Int {
-  var rng = random.new(seed), released = 0
+// Returns all the answers, which the model agreed with.
+fn compare_with_model(seed: u32) -> List<Answer> {
+  var rng = random.new(seed), answers = List<Answer>()
   office = any_office(edit rng)
   records = Archive.new(office)
   near = any_date(edit rng)
@@ -244,19 +321,43 @@ fn compare_with_model(seed: u32) -> Int {
     assessed = Assessment.new(records, on)
     for item in office.items {
       told = assessed.explain(item.id) else panic("the item is listed")
-      expect answer_of(told) == model_answer(office, item, on)
+      answer = answer_of(told)
+      expect answer == model_answer(office, item, on)
       expect assessed.standing(item.id) == told.standing
-      if told.standing is :may_go(_) { released += 1 }
+      answers.push(answer)
     }
   }
 
-  released
+  answers
 }
 
 test "every standing and its reasons match the model's" (seed: u32) { _ = compare_with_model(seed) }
 
-test "the random offices have plenty of items that may go, and plenty that stay" {
-  var released = 0
-  for seed in 0..50 { released += compare_with_model(u32(seed)) }
-  expect 300 < released < 1700  // There are 2,000 answers.
+test "the random offices have plenty of items that may go or stay, and every kind of reason" {
+  answers = List.filled_by(50, seed => u32(seed)).flat_map(seed => compare_with_model(seed))
+  released = answers.filter(answer => answer.standing.starts_with("may go"))
+  expect 300 < released.size < 1700  // There are 2,000 answers.
+  expect released.any(answer => answer.reasons.any(reason => reason.starts_with("H")))
+
+  for words in [
+    "empty",
+    "unfiled",
+    "no schedule for",
+    "no start",
+    "no matter",
+    "creation on no date",
+    "on no date by none",
+    "correcting E",
+    "of item",
+    "of category",
+    "of matter",
+  ] {
+    expect answers.any(answer => answer.reasons.any(reason => reason.contains(words)))
+  }
+
+  expect answers.any(
+    answer => answer.reasons.any(
+      reason => reason.contains("set aside") and not reason.contains("[] set aside")
+    )
+  )
 }
