@@ -95,6 +95,39 @@ fn any_office(edit rng: Rng) -> Entries {
   office
 }
 
+// Changes one cell, as a slip of the hand might. The office may still be valid afterward. C5, I8,
+// E7 and case:c are never listed.
+fn make_slip(edit rng: Rng, edit office: Entries) {
+  category_id: Id = "C{rng.below(6)}"
+  item_id: Id = "I{rng.below(9)}"
+  event_id: Id = "E{rng.below(8)}"
+  edit category = office.categories[rng.below(office.categories.size)]
+  edit schedule = office.schedules[rng.below(office.schedules.size)]
+  edit item = office.items[rng.below(office.items.size)]
+  edit event = office.events[rng.below(office.events.size)]
+  match rng.below(13) {
+    0 => category.id = category_id
+    1 => category.parent = category_id
+    2 => schedule.id = "S0"
+    3 => schedule.category = category_id
+    4 => item.id = item_id
+    5 => item.inside = item_id
+    6 => item.kind = :record(Filing { categories: [category_id], matters: [matter("case:b")] })
+    7 => event.id = event_id
+    8 => event.corrects = event_id
+    9 => event.date = none
+    else => {
+      targets: List<Target> = [:item("I8"), :category("C5"), :matter(matter("case:c"))]
+      office.holds.push(Hold {
+        id: "H{rng.below(9)}",
+        targets: targets.filter(_ => is_one_in(edit rng, 2)),
+        placed: any_date(edit rng),
+        lifted: any_date(edit rng),
+      })
+    }
+  }
+}
+
 // The model writes an end as a date's text, or as one of these, which sort after every date.
 const undetermined = "undetermined"
 const forever = "~forever"
@@ -311,30 +344,147 @@ fn answer_of(told: Explanation) -> Answer {
   Answer { standing, reasons: Set.of(rules + freezes) }
 }
 
-// Returns all the answers, which the model agreed with.
-fn compare_with_model(seed: u32) -> List<Answer> {
-  var rng = random.new(seed), answers = List<Answer>()
-  office = any_office(edit rng)
-  records = Archive.new(office)
+// Whether following parents from an entry leads back to it. Each link is an id and its parent's.
+fn is_on_circle(links: [(Id, Id?)], id: Id) -> Bool {
+  var at = id
+  for _ in links {
+    at = links.first_where(link => link.0 == at)?.1 else return false
+    if at == id { return true }
+  }
+
+  false
+}
+
+fn link_mistakes(subject: names.Subject, links: [(Id, Id?)]) -> List<Problem> {
+  var found = List<Problem>()
+  for (id, parent) in links {
+    if links.count(link => link.0 == id) > 1 {
+      found.push(Problem { subject, id, fault: :listed_twice })
+    }
+
+    if is_on_circle(links, id) { found.push(Problem { subject, id, fault: :circular }) }
+    if parent is some(named) and not links.any(link => link.0 == named) {
+      found.push(Problem { subject, id, fault: :unknown(subject, named) })
+    }
+  }
+
+  found
+}
+
+fn has_category(office: Entries, id: Id) -> Bool {
+  office.categories.any(listed => listed.id == id)
+}
+
+// Lists all that's wrong with an office, whatever the date. The library may report any of them.
+fn model_mistakes(office: Entries) -> List<Problem> {
+  var found = link_mistakes(:category, office.categories.map(listed => (listed.id, listed.parent)))
+    + link_mistakes(:schedule, office.schedules.map(rule => (rule.id, none)))
+    + link_mistakes(:item, office.items.map(item => (item.id, item.inside)))
+    + link_mistakes(:event, office.events.map(event => (event.id, event.corrects)))
+    + link_mistakes(:hold, office.holds.map(hold => (hold.id, none)))
+
+  for rule in office.schedules {
+    if has_category(office, rule.category) { continue }
+    found.push(Problem {
+      subject: :schedule,
+      id: rule.id,
+      fault: :unknown(:category, rule.category),
+    })
+  }
+
+  for item in office.items {
+    :record(filing) = item.kind else continue
+    for inner in office.items.filter(other => other.inside == item.id) {
+      found.push(Problem { subject: :item, id: inner.id, fault: :inside_record(item.id) })
+    }
+
+    for filed in filing.categories.filter(id => not has_category(office, id)) {
+      found.push(Problem { subject: :item, id: item.id, fault: :unknown(:category, filed) })
+    }
+  }
+
+  for at, event in office.events {
+    if event.corrects is none {
+      if event.date is none {
+        found.push(Problem { subject: :event, id: event.id, fault: :undated })
+      }
+    } else if office.events[..at].first_where(other => other.corrects == event.corrects)
+        is some(rival) {
+      found.push(Problem { subject: :event, id: event.id, fault: :rival_correction(rival.id) })
+    }
+  }
+
+  for hold in office.holds {
+    if hold.targets.is_empty() {
+      found.push(Problem { subject: :hold, id: hold.id, fault: :selects_nothing })
+    }
+
+    if hold.lifted is some(last) and last < hold.placed {
+      found.push(Problem { subject: :hold, id: hold.id, fault: :lifted_before_placed })
+    }
+  }
+
+  found
+}
+
+// Lists the unknown things that are named by holds in force.
+fn model_strays(office: Entries, on: Date) -> List<Problem> {
+  office.holds
+    .filter(hold => hold.placed <= on and on <= (hold.lifted else on))
+    .flat_map(hold => hold.targets.filter_map(target => {
+      if office.items.any(item => is_selected(office, item, target)) { return none }
+      fault: names.Fault = match target {
+        :item(id) => :unknown(:item, id)
+        :category(id) if not has_category(office, id) => :unknown(:category, id)
+        :matter(about) if office.events.all(event => event.milestone.matter != about) =>
+          :unknown_matter(about)
+        else => return none
+      }
+
+      Problem { subject: :hold, id: hold.id, fault }
+    }))
+}
+
+// All that the library said of one office, which the model agreed with.
+data Outcome { answers: List<Answer> = [], refusals: List<Problem> = [] }
+
+fn compare_with_model(seed: u32, slips: Int = 0) -> Outcome {
+  var rng = random.new(seed), outcome = Outcome {}
+  var office = any_office(edit rng)
+  for _ in 0..slips { make_slip(edit rng, edit office) }
+  records = Archive.new(office) catch problem {
+    expect model_mistakes(office).has(problem)
+    return Outcome { refusals: [problem] }
+  }
+
+  expect model_mistakes(office) == []
   near = any_date(edit rng)
   for on in [near, next_day(near), date("2025-02-28"), date("2025-03-01"), date("2030-01-01")] {
-    assessed = Assessment.new(records, on)
+    assessed = Assessment.new(records, on) catch problem {
+      expect model_strays(office, on).has(problem)
+      outcome.refusals.push(problem)
+      continue
+    }
+
+    expect model_strays(office, on) == []
     for item in office.items {
       told = assessed.explain(item.id) else panic("the item is listed")
       answer = answer_of(told)
       expect answer == model_answer(office, item, on)
       expect assessed.standing(item.id) == told.standing
-      answers.push(answer)
+      outcome.answers.push(answer)
     }
   }
 
-  answers
+  outcome
 }
 
-test "every standing and its reasons match the model's" (seed: u32) { _ = compare_with_model(seed) }
+test "every standing and its reasons match the model's" (seed: u32) {
+  expect compare_with_model(seed).refusals == []
+}
 
 test "the random offices have plenty of items that may go or stay, and every kind of reason" {
-  answers = List.filled_by(50, seed => u32(seed)).flat_map(seed => compare_with_model(seed))
+  answers = List.filled_by(50, seed => u32(seed)).flat_map(seed => compare_with_model(seed).answers)
   released = answers.filter(answer => answer.standing.starts_with("may go"))
   expect 300 < released.size < 1700  // There are 2,000 answers.
   expect released.any(answer => answer.reasons.any(reason => reason.starts_with("H")))
@@ -360,4 +510,45 @@ test "the random offices have plenty of items that may go or stay, and every kin
       reason => reason.contains("set aside") and not reason.contains("[] set aside")
     )
   )
+}
+
+test "an office with slips is refused just if the model finds a mistake, and for one of those" (
+  seed: u32,
+) {
+  _ = compare_with_model(seed, slips: each(1, 2))
+}
+
+test "the slips make every kind of mistake, and leave plenty of offices valid" {
+  outcomes = List.filled_by(600, seed => compare_with_model(u32(seed), slips: 1))
+  expect outcomes.count(outcome => outcome.refusals.is_empty()) > 100
+
+  complaints = outcomes.flat_map(outcome => outcome.refusals.map(problem => "{problem}"))
+  kinds: List<(Text, Text)> = [
+    ("category", "is listed twice"),
+    ("category", "names category C5, which isn't listed"),
+    ("category", "leads back to itself"),
+    ("schedule", "is listed twice"),
+    ("schedule", "names category C5, which isn't listed"),
+    ("item", "is listed twice"),
+    ("item", "names item I8, which isn't listed"),
+    ("item", "names category C5, which isn't listed"),
+    ("item", "leads back to itself"),
+    ("item", "which is a record and not a container"),
+    ("event", "is listed twice"),
+    ("event", "names event E7, which isn't listed"),
+    ("event", "leads back to itself"),
+    ("event", "has no date, and withdraws no other event"),
+    ("event", "corrects the same event as"),
+    ("hold", "is listed twice"),
+    ("hold", "names no item, category or matter"),
+    ("hold", "is lifted before it's placed"),
+    ("hold", "names item I8, which isn't listed"),
+    ("hold", "names category C5, which isn't listed"),
+    ("hold", "names matter case:c, which no record or event mentions"),
+  ]
+  expect kinds.filter(
+    ((subject, words)) => not complaints.any(
+      text => text.starts_with(subject) and text.contains(words)
+    )
+  ) == []
 }
