@@ -1,3 +1,6 @@
+import random { Rng }
+import time { Date }
+import ./offices { any_office, without_repeats }
 import ./samples { box, category, date, ended, matter, permanent, record, schedule }
 
 table heading(file: Str) -> Str {
@@ -70,4 +73,70 @@ test "a cell that can't be understood is refused" {
 test "a container can't have categories or matters" {
   expect complaint("inventory.csv", each("B,box,,tax,,", "B,box,,,case:1,"))
     == "only a record can have categories or matters, so give them to this box's records"
+}
+
+fn date_cell(day: Date?) -> Text {
+  if day is some(known) { "{known}" } else { "" }
+}
+
+fn item_row(item: Item) -> Text {
+  filing = if item.kind is :record(own) { own } else { Filing { categories: [] } }
+  lists = "{filing.categories.join(";")},{filing.matters.map(about => "{about}").join(";")}"
+  "{item.id},{item.kind.noun()},{item.inside else ""},{lists},{date_cell(filing.created)}"
+}
+
+fn hold_row(hold: Hold) -> Text {
+  var items = "", categories = "", matters = ""
+  for target in hold.targets {
+    match target {
+      :item(id) => items.add("{id};")
+      :category(id) => categories.add("{id};")
+      :matter(about) => matters.add("{about};")
+    }
+  }
+
+  "{hold.id},{items},{categories},{matters},{hold.placed},{date_cell(hold.lifted)}"
+}
+
+fn rows_of(office: Entries, file: Str) -> List<Text> {
+  match file {
+    "categories.csv" => office.categories.map(listed => "{listed.id},{listed.parent else ""}")
+    "schedules.csv" => office.schedules.map(rule => match rule.retention {
+      :permanent => "{rule.id},{rule.category},permanent,"
+      :after(trigger, period) => "{rule.id},{rule.category},{period},{trigger}"
+    })
+    "inventory.csv" => office.items.map(item_row)
+    "events.csv" => office.events.map(event => {
+      Milestone { matter: about, action } = event.milestone
+      "{event.id},{about},{action},{date_cell(event.date)},{event.corrects else ""}"
+    })
+    else => office.holds.map(hold_row)
+  }
+}
+
+// Writes one of an office's files, with its columns in a random order.
+fn written(edit rng: Rng, office: Entries, file: Str) -> Text {
+  var order = List.filled_by(heading(file).split(',').count(), column => column), text = ""
+  rng.shuffle(edit order)
+  for line in [Text(heading(file))] + rows_of(office, file) {
+    cells = line.split(',').list()
+    text.add("{order.map(column => cells[column]).join(",")}\n")
+  }
+
+  text
+}
+
+test "an office reads back as it was written, in any order of columns" (seed: u32) {
+  var rng = random.new(seed), office = any_office(edit rng)
+
+  // A hold's three lists are read in this order.
+  for edit hold in office.holds {
+    hold.targets.sort_by(target => match target {
+      :item(_) => 0
+      :category(_) => 1
+      :matter(_) => 2
+    })
+  }
+
+  expect read_entries(file => written(edit rng, office, file)) == without_repeats(office)
 }

@@ -42,3 +42,12 @@ test "a bad cell is reported by its line and column" {
 test "a row with too few cells or too many is refused" {
   expect read_lines("id,due,tags\n{each("a,", "a,,x,y")}\n") fails SheetError { line: 2, .. }
 }
+
+test "a second column of the same name isn't ignored" {
+  expect complaint("id,due,tags,{each("tags", " Tags")}\na,,x,y\n")
+    == "a.csv, line 1: two columns have the same name"
+}
+
+test "a stray quote can't swallow the rows below it" {
+  expect complaint("id,due,tags,note\na,,,\"open\nb,,,\n") == "a.csv, line 2: a quote isn't closed"
+}
