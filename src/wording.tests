@@ -69,3 +69,19 @@ test "holds come before terms" {
       "  schedule T of tax: 7 years after creation on 9999-01-01, which runs past the year 9999",
     ]
 }
+
+test "an event on the day that's assessed has already happened" {
+  events = [ended("E", "contract:a", "2025-01-01")]
+  expect first_lines(office([record("R", "", "deals", "contract:a")], events))[1]
+    == "  schedule C of deals: 6 months after contract:a ended on 2025-01-01 (event E)"
+}
+
+test "every event that was set aside is named, in the order that they're listed" {
+  events = [
+    ended("E1", "contract:a", "2020-01-01"),
+    ended("E2", "contract:a", "2019-01-01", "E1"),
+    ended("E3", "contract:b", "2019-01-01", "E2"),
+  ]
+  expect first_lines(office([record("R", "", "deals", "contract:a")], events))[1]
+    == "  schedule C of deals: 6 months after contract:a ended, which hasn't happened; event E1 was set aside by E2; event E2 was set aside by E3"
+}
