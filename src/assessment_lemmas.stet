@@ -17,13 +17,6 @@ proof fn end_by_rank(assessment: Assessment, node: Size, end: End) {
   require node < assessment.archive.inventory.items.size
   require end.rank() == assessment.archive.retention.highest[node]
   claim assessment.has_end(node, end) and assessment.is_latest_end(node, end)
-
-  prove every other: End {
-    other.outlasts(end) == (other.rank() > end.rank())
-      and (other == end) == (other.rank() == end.rank())
-  } by {
-    calendar.ranks_compare_as_ends(other, end)
-  }
 }
 
 // Whether this is the last day up to `on` that a hold was in or around the item.
@@ -74,7 +67,5 @@ proof fn latest_by_rank(assessment: Assessment, node: Size, reason: TermReason, 
 
   prove every other: End {
     other.outlasts(reason.term.end) == (other.rank() > reason.term.end.rank())
-  } by {
-    calendar.ranks_compare_as_ends(other, reason.term.end)
   }
 }

@@ -122,9 +122,7 @@ fn checked_corrections(events: [Event]) -> Map<Id, Id> fails Problem {
   _ = outline.arrange(:event, events.map(event => Link { id: event.id, parent: event.corrects }))
 
   var corrections = Map<Id, Id>()
-  for at, event in events {
-    invariant are_corrections(corrections, events[..at])
-
+  for event in events {
     if event.corrects is some(corrected) {
       if corrections.get(corrected) is some(rival) {
         fail Problem { subject: :event, id: event.id, fault: :rival_correction(rival) }

@@ -34,7 +34,6 @@ pub proof fn listed_items_have_standings(entries: Entries, assessed: Assessment,
 
   stock = assessed.archive.inventory
   prove if stock.nodes.get(id) is some(node) { entries.items.has(stock.items[node]) }
-  prove every item in entries.items { stock.items.has(item) and stock.nodes.has(item.id) }
 }
 
 // A container never goes while anything inside it, however deep, has to stay.
@@ -191,11 +190,7 @@ pub proof fn records_serve_their_time(
 
   log = assessed.archive.log
   stock = assessed.archive.inventory
-  if stock.nodes.get(record.id) is some(node) {
-    retention_splits(assessed, node)
-    prove stock.items[node] == record
-    prove is_retained(assessed, record.id) == terms.is_retained(filing, plan, log, assessed.on)
-  }
+  if stock.nodes.get(record.id) is some(node) { retention_splits(assessed, node) }
 
   prove every schedule in entries.schedules {
     terms.keeps(schedule, filing, log, assessed.on)

@@ -43,13 +43,6 @@ proof fn periods_expire_once_passed(period: Period, start: Date, on: Date) {
   }
 }
 
-proof fn earlier_starts_pass_sooner(period: Period, earlier: Date, later: Date, on: Date) {
-  require time.epoch_day(earlier) <= time.epoch_day(later), has_passed(period, later, on)
-  claim has_passed(period, earlier, on)
-
-  time.epoch_day_is_monotonic(later, earlier)
-}
-
 proof fn the_latest_report_decides(
   period: Period,
   milestone: Milestone,
@@ -61,17 +54,7 @@ proof fn the_latest_report_decides(
   claim terms.is_unexpired(period, log.latest(milestone)?.date, on)
     != has_passed_since(period, milestone, entries, on)
 
-  if log.latest(milestone) is some(latest) {
-    periods_expire_once_passed(period, latest.date, on)
-    prove every date: Date {
-      if time.epoch_day(date) <= time.epoch_day(latest.date)
-          and has_passed(period, latest.date, on) {
-        has_passed(period, date, on)
-      }
-    } by {
-      earlier_starts_pass_sooner(period, date, latest.date, on)
-    }
-  }
+  if log.latest(milestone) is some(latest) { periods_expire_once_passed(period, latest.date, on) }
 }
 
 proof fn schedules_keep_until_they_run_out(

@@ -158,11 +158,6 @@ pub fn of_record(filing: Filing, plan: FilePlan, log: EventLog) -> List<Term> {
         == any done in filing.categories[..at] { is_kept_under(done, filing, plan, log, on) }
     }
 
-    invariant every term: Term {
-      terms.has(term)
-        == any done in filing.categories[..at] { term.is_under(done, filing, plan, log) }
-    }
-
     terms.append(of_category(category, filing, plan, log))
   }
 
