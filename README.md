@@ -91,24 +91,40 @@ test "a box may go once its invoice is seven years old" {
 ```
 
 ## What's proved
-These hold for any archive, once its entries have been linked into trees:
+The proofs run from the `Entries` that `Archive.new` accepts to the `Standing` and the `Explanation`
+that come back. src/proved.stet states the main rules in terms of the entries themselves.
+- Every listed item has a standing, and nothing else does. Each item is in the container that its
+  `inside` names, and each category is under its `parent`.
 - An item may go exactly when no hold in force reaches it, and neither it nor anything inside it is
   still retained under the rules above. So lifting one hold leaves the others in force.
 - If a container may go, so may everything inside it, at any depth.
+- A category has its own schedules, or else just those of its parent.
 - A record is retained exactly while one of its schedules is missing, permanent, untriggered or
-  unexpired, and the date that's given is the latest of them.
-- A category gets just the schedules of the nearest category that has any, and a period is counted
-  from the latest event that hasn't been corrected, with month ends as above.
-- An explanation has exactly the latest terms, or none if only holds keep the item. A *term* is the
-  end that one schedule, or the lack of one, gives a record.
-- A held item's explanation has exactly the holds in force that reach it.
+  unexpired. A whole period has to have passed since its creation, or since every uncorrected report
+  of its trigger, with month ends as above.
+- An item has exactly the terms that the entries give it. A *term* is the end that one schedule, or
+  the lack of one, gives a record, or that an empty container has. It cites the category, the
+  schedule and a latest uncorrected event that gave it that end, with the event that this corrects
+  and just those that were set aside and would have counted. It's permanent only if its schedule is,
+  or if its period runs past the year 9999.
+- The end that's given for a retained item is the latest of its terms and its contents' terms.
+- The date since which an item may go is the day after it was last retained or held.
+- An explanation has exactly the latest terms, or none if only holds keep the item. Its holds are
+  exactly those in force that reach the item, or if it may go, those that reach it and were lifted
+  on the day before it could.
+- A date is refused exactly when a hold in force names an item, a category or a matter that wasn't
+  entered, and the refusal names such a hold.
+
+The proofs say nothing of a call that panics or never ends, and they don't show that `Archive.new`
+accepts any entries. The walk that puts items and categories in order isn't proved. Its result is
+checked on every run, which stops if an entry was missed or is out of place.
 
 ## What's only tested
-- Reading the CSV files, standardizing matters, linking ids into trees, and refusing bad entries.
-- Which schedule, events and corrections a term cites, and whether a term with no date is permanent
-  or just waiting.
-- The date since which an item may go, and so which lifted holds are named.
+- Reading the CSV files, and standardizing matters.
+- That valid entries are accepted, and that each mistake in NOTES.md is refused for the right reason.
+- The order of items and of reasons, that no reason is repeated, and which event is cited in a tie.
 - The wording, and the command.
 
-The tests compare standings, and the schedules and holds that are named, with a separate slow model
-on random offices. They also run the built command on 200,000 records, and on trees 100,000 deep.
+The tests compare standings, all that their reasons cite, and refusals with a separate slow model, on
+random offices with and without mistakes. They write such offices as CSV and read them back. They
+also run the built command on 200,000 records, and on trees 100,000 deep.
