@@ -121,10 +121,10 @@ checked on every run, which stops if an entry was missed or is out of place.
 
 ## What's only tested
 - Reading the CSV files, and standardizing matters.
-- That valid entries are accepted, and that each mistake in NOTES.md is refused for the right reason.
+- That valid entries are accepted, and that each mistake in NOTES.md is refused for what it is.
 - The order of items and of reasons, that no reason is repeated, and which event is cited in a tie.
 - The wording, and the command.
 
-The tests compare standings, all that their reasons cite, and refusals with a separate slow model, on
-random offices with and without mistakes. They write such offices as CSV and read them back. They
-also run the built command on 200,000 records, and on trees 100,000 deep.
+The tests compare standings, all that their reasons cite, and refusals with a separate slow model,
+on random offices with and without mistakes. They write random offices as CSV and read them back.
+They also run the built command on 200,000 records, and on trees 100,000 deep.
