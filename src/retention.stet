@@ -3,6 +3,8 @@
 //
 // Build an `Archive` from an office's `Entries`, make an `Assessment` of it for a date, and ask
 // that for an item's `standing`, or to `explain` it. README.md has an example.
+pub module
+
 import time { Date }
 import ./archive
 import ./assessment
