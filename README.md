@@ -5,10 +5,11 @@ under inherited schedules, trigger events and legal holds, and explains every de
 reads, and destroys nothing itself.
 
 ## The command
-`stet build` writes it to tmp/main. It takes `FOLDER [ITEM...] --on DATE [--brief]`, and explains
-the items that you name, or else all of them. `--brief` leaves out the reasons.
+Build it with `stet build src/retention/main.stet -o tmp/retention`. It takes
+`FOLDER [ITEM...] --on DATE [--brief]`, and explains the items that you name, or else all of them.
+`--brief` leaves out the reasons.
 
-    $ tmp/main example INV-2 BOX-2 --on 2027-01-06
+    $ tmp/retention example INV-2 BOX-2 --on 2027-01-06
     record INV-2: may be destroyed since 2025-07-01
       hold AUDIT on category finance, from 2024-01-15 through 2025-06-30
       schedule FIN-7 of finance, inherited by invoices: 7 years after creation on 2016-02-29
@@ -55,13 +56,14 @@ values. A *matter* is something that records are about, written as a kind and a 
 NOTES.md has the open questions and the smaller rules.
 
 ## The library
-Import src/retention.stet. Build an `Archive` from `Entries`, which `read_csv` can read from the
-files' text. Make an `Assessment` for a date, and ask it for an item's `standing`, or to `explain` it.
-Both answers are data, and `headline` and `describe` put them into words.
+Add it to your project with `stet add THIS_FOLDER office/retention`. retention.stet has all that a
+caller needs. Build an `Archive` from `Entries`, which `read_csv` can read from the files' text. Make
+an `Assessment` for a date, and ask it for an item's `standing`, or to `explain` it. Both answers are
+data, and `headline` and `describe` put them into words.
 
 ```stet
 import time { Date }
-import ./retention { Archive, Assessment, Category, Entries, Filing, Item, Period, Schedule }
+import office/retention { Archive, Assessment, Category, Entries, Filing, Item, Period, Schedule }
 
 test "a box may go once its invoice is seven years old" {
   created = Date.of(2016, 2, 29) else panic("that's a date")

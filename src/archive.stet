@@ -23,13 +23,13 @@ pub data Entries {
 pub data Stray { freeze: Freeze, fault: Fault }
 
 pub type Archive {
-  pub readonly plan: FilePlan,
-  pub readonly inventory: Inventory,
-  pub readonly log: EventLog,
-  pub readonly register: HoldRegister,
-  pub readonly own_terms: List<List<Term>>,  // Each item's, without those of its contents.
-  pub readonly retention: Peaks,  // Each item's value is the rank of its latest own term.
-  pub readonly stray_freezes: List<Stray>,
+  internal readonly plan: FilePlan,
+  internal readonly inventory: Inventory,
+  internal readonly log: EventLog,
+  internal readonly register: HoldRegister,
+  internal readonly own_terms: List<List<Term>>,  // Each item's, without those of its contents.
+  internal readonly retention: Peaks,  // Each item's value is the rank of its latest own term.
+  internal readonly stray_freezes: List<Stray>,
 }
   claim @register.is_for(@plan)
   claim @retention.tree == @inventory.tree and @own_terms.size == @inventory.items.size

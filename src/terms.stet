@@ -121,7 +121,7 @@ spec fn Term.is_from(
 }
 
 // Whether a record gets this term from being filed under one category.
-pub spec fn Term.is_under(
+internal spec fn Term.is_under(
   self,
   category: Id,
   filing: Filing,
@@ -138,7 +138,7 @@ pub spec fn Term.is_under(
 }
 
 // Whether a record has this term: all that it cites is so, and its end follows from that.
-pub spec fn Term.is_of(self, filing: Filing, plan: FilePlan, log: EventLog) -> Bool {
+internal spec fn Term.is_of(self, filing: Filing, plan: FilePlan, log: EventLog) -> Bool {
   if filing.categories.size == 0 { return @basis is :unfiled and @end is :undetermined }
   any category in filing.categories { @is_under(category, filing, plan, log) }
 }

@@ -1,6 +1,6 @@
 // README.md's example, which imports only what a caller would.
+import retention { Archive, Assessment, Category, Entries, Filing, Item, Period, Schedule }
 import time { Date }
-import ./retention { Archive, Assessment, Category, Entries, Filing, Item, Period, Schedule }
 
 test "a box may go once its invoice is seven years old" {
   created = Date.of(2016, 2, 29) else panic("that's a date")

@@ -3,7 +3,9 @@
 import os
 import subprocess
 import sys
+import tempfile
 
+PROGRAM = os.path.abspath(os.environ["PROGRAM"])
 RECORDS = int(sys.argv[1]) if len(sys.argv) > 1 else 200_000
 DEPTH = RECORDS // 2
 
@@ -24,7 +26,7 @@ def write_office(folder, **rows):
 
 
 def explain(folder, on):
-    command = [os.environ["PROGRAM"], folder, "--on", on]
+    command = [PROGRAM, folder, "--on", on]
     output = subprocess.run(command, check=True, stdout=subprocess.PIPE, text=True, timeout=120)
     return output.stdout.splitlines()
 
@@ -76,5 +78,7 @@ def deep_office():
     assert count(explain("deep", "2035-01-01"), "record", "on hold") == DEPTH + 1
 
 
-wide_office()
-deep_office()
+with tempfile.TemporaryDirectory() as work:
+    os.chdir(work)
+    wide_office()
+    deep_office()

@@ -5,6 +5,10 @@ if [ ! -w /dev/full ]; then
   exit 0
 fi
 
+work=$(mktemp -d) || exit 1
+trap 'rm -rf "$work"' EXIT
+cd "$work" || exit 1
+
 echo "id,parent" > categories.csv
 echo "id,category,keep,after" > schedules.csv
 printf 'id,kind,inside,categories,matters,created\nB,box,,,,\n' > inventory.csv

@@ -1,8 +1,8 @@
 // Compares the library with a slow model, on small random offices. The model follows the words of
 // README.md, walks the calendar a day at a time, and calls none of the library's rules.
 import random
-import ./offices { any_date, any_office, make_slip, without_repeats }
-import ./samples { date }
+import ./src/offices { any_date, any_office, make_slip, without_repeats }
+import ./src/samples { date }
 
 // The model writes an end as a date's text, or as one of these, which sort after every date.
 const undetermined = "undetermined"

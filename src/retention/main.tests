@@ -1,7 +1,7 @@
 // These tests run the real main on a simulated machine, which has a copy of example/.
 import server/scenarios { CommandResult, run_command, write_file }
 
-const example = embed "../example/"
+const example = embed "../../example/"
 
 fn with_example(scene: fn()) {
   scenarios.run(main, autostart: false, () => {

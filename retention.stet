@@ -6,19 +6,19 @@
 pub module
 
 import time { Date }
-import ./archive
-import ./assessment
-import ./calendar
-import ./events
-import ./file_plan
-import ./formats
-import ./holds
-import ./inventory
-import ./matters
-import ./names
-import ./sheet
-import ./terms
-import ./wording
+import ./src/archive
+import ./src/assessment
+import ./src/calendar
+import ./src/events
+import ./src/file_plan
+import ./src/formats
+import ./src/holds
+import ./src/inventory
+import ./src/matters
+import ./src/names
+import ./src/sheet
+import ./src/terms
+import ./src/wording
 
 // What an office enters.
 pub type Entries = archive.Entries
@@ -28,9 +28,13 @@ pub type Schedule = file_plan.Schedule
 pub type Retention = file_plan.Retention
 pub type Trigger = file_plan.Trigger
 pub type Period = calendar.Period
+pub type Count = calendar.Count
+pub type Unit = calendar.Unit
 pub type Item = inventory.Item
+pub type Kind = inventory.Kind
 pub type Filing = inventory.Filing
 pub type Matter = matters.Matter
+pub type MatterKind = matters.MatterKind
 pub type Phrase = matters.Phrase
 pub type Milestone = matters.Milestone
 pub type Event = events.Event
@@ -41,6 +45,8 @@ pub type Target = holds.Target
 pub type Archive = archive.Archive
 pub type Assessment = assessment.Assessment
 pub type Problem = names.Problem
+pub type Subject = names.Subject
+pub type Fault = names.Fault
 pub type SheetError = sheet.SheetError
 
 // What it answers.
@@ -50,10 +56,16 @@ pub type Explanation = assessment.Explanation
 pub type TermReason = assessment.TermReason
 pub type HoldReason = assessment.HoldReason
 pub type Term = terms.Term
+pub type Basis = terms.Basis
+pub type Start = terms.Start
+pub type Occurrence = events.Occurrence
+pub type SetAside = events.SetAside
 pub type Freeze = holds.Freeze
 
 // Reads entries from the five CSV files. `load` is given a file's name, and returns its text.
-pub fn read_csv<E>(load: fn(Str) -> Text fails E) -> Entries { formats.read_entries(load) }
+pub fn read_csv<E>(load: fn(Str) -> Text fails E) -> Entries fails E | SheetError {
+  formats.read_entries(load)
+}
 
 // Puts an item's standing into one line of text.
 pub fn headline(item: Item, standing: Standing) -> Text { wording.headline(item, standing) }

@@ -1,9 +1,9 @@
 // retention FOLDER [ITEM...] --on DATE [--brief]
 import cli
 import io
+import retention { Archive, Assessment, Id, Item }
 import system
 import time { Date }
-import ./retention { Archive, Assessment, Id, Item }
 
 // Explains what may be destroyed on a date, and what has to stay. FOLDER has categories.csv,
 // schedules.csv, inventory.csv, events.csv and holds.csv.
