@@ -63,6 +63,21 @@ test "a hold that names something unknown is refused, but only while it's in for
   expect standing(records, "R", "2012-01-02") == :may_go(date("2007-01-02"))
 }
 
+test "a hold that copies a misspelling from a corrected event is refused" {
+  correction =
+    each(ended("E2", "contract:mill", "2010-01-01", "E1"), ended("E2", "contract:mil", "", "E1"))
+  records = office(
+    [record("R", "", "tax", "contract:mill", "2000-01-01")],
+    [ended("E1", "contract:mil", "2010-01-01"), correction],
+    [hold("H", :matter(matter("contract:mil")), "2020-01-01")],
+  )
+  expect standing(records, "R", "2021-01-01") fails Problem {
+    id: "H",
+    fault: :unknown_matter(_),
+    ..,
+  }
+}
+
 // Lists an item's reasons in short, as in "T on R" for schedule T or hold T on item R.
 fn reasons(records: Archive, id: Id, on: Str) -> Text {
   told = Assessment.new(records, date(on)).explain(id) else panic("a test has an unknown item")
