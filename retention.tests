@@ -303,6 +303,12 @@ fn model_mistakes(office: Entries) -> List<Problem> {
   found
 }
 
+fn still_reports(office: Entries, about: Matter) -> Bool {
+  office.events
+    .filter(event => event.date is not none and correction_of(office, event) is none)
+    .any(event => event.milestone.matter == about)
+}
+
 // Lists the unknown things that are named by holds in force.
 fn model_strays(office: Entries, on: Date) -> List<Problem> {
   office.holds
@@ -312,8 +318,7 @@ fn model_strays(office: Entries, on: Date) -> List<Problem> {
       fault: names.Fault = match target {
         :item(id) => :unknown(:item, id)
         :category(id) if not has_category(office, id) => :unknown(:category, id)
-        :matter(about) if office.events.all(event => event.milestone.matter != about) =>
-          :unknown_matter(about)
+        :matter(about) if not still_reports(office, about) => :unknown_matter(about)
         else => return none
       }
 

@@ -106,9 +106,11 @@ pub spec fn is_known(
   }
 }
 
-pub spec fn is_mentioned(matter: Matter, items: [Item], events: [Event]) -> Bool {
-  (any event in events { event.milestone.matter == matter })
-    or any item in items { item.kind is :record(filing) and filing.matters.has(matter) }
+// An event that has been corrected or withdrawn doesn't count, since its matter may be the mistake.
+pub spec fn is_mentioned(matter: Matter, items: [Item], listed: [Event]) -> Bool {
+  (any event in listed {
+    event.milestone.matter == matter and events.reports(listed, event, event.milestone)
+  }) or any item in items { item.kind is :record(filing) and filing.matters.has(matter) }
 }
 
 // What's said of a hold whose target isn't known.

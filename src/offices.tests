@@ -97,14 +97,23 @@ pub fn any_office(edit rng: Rng) -> Entries {
     holds: List.filled_by(rng.below(4), number => any_hold(edit rng, number)),
   }
 
+  // Nothing corrects these, so a hold may be on any of the matters.
+  for number, name in matter_names {
+    office.events.push(Event {
+      id: "O{number}",
+      milestone: Milestone { matter: matter(name), action: phrase("opened") },
+      date: any_date(edit rng),
+    })
+  }
+
   rng.shuffle(edit office.categories)
   rng.shuffle(edit office.items)
   rng.shuffle(edit office.events)
   office
 }
 
-// Changes one cell, as a slip of the hand might. The office may still be valid afterward. C5, I8,
-// E7 and case:c are never listed.
+// Makes one mistake, as a slip of the hand might. The office may still be valid afterward. C5, I8,
+// E7 and case:c aren't in any office that has no slips.
 pub fn make_slip(edit rng: Rng, edit office: Entries) {
   category_id: Id = "C{rng.below(6)}"
   item_id: Id = "I{rng.below(9)}"
@@ -113,7 +122,7 @@ pub fn make_slip(edit rng: Rng, edit office: Entries) {
   edit schedule = office.schedules[rng.below(office.schedules.size)]
   edit item = office.items[rng.below(office.items.size)]
   edit event = office.events[rng.below(office.events.size)]
-  match rng.below(13) {
+  match rng.below(15) {
     0 => category.id = category_id
     1 => category.parent = category_id
     2 => schedule.id = "S0"
@@ -124,6 +133,11 @@ pub fn make_slip(edit rng: Rng, edit office: Entries) {
     7 => event.id = event_id
     8 => event.corrects = event_id
     9 => event.date = none
+    10 | 11 => {  // A hold copies an event's misspelling.
+      event.milestone.matter = matter("case:c")
+      targets: List<Target> = [:matter(event.milestone.matter)]
+      office.holds.push(Hold { id: "H9", targets, placed: any_date(edit rng) })
+    }
     else => {
       targets: List<Target> = [:item("I8"), :category("C5"), :matter(matter("case:c"))]
       office.holds.push(Hold {
