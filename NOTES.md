@@ -11,9 +11,10 @@ Destruction can't be undone, so where SPEC.md is silent the program mostly keeps
   that it's placed, so enter a hold that's expected with today's date.
 - **Should two reports of one trigger on the same date both be named?** Only the first that's listed
   is, since either gives the same end. Rule 7 could be read as asking for both.
-- **May a hold be on a matter that only an event mentions?** It may, even if that event has been
-  corrected, and it then freezes nothing. So a misspelling that a hold shares with an event isn't
-  refused.
+- **May a hold be on a matter that only an event mentions?** It may, unless that event has been
+  corrected or withdrawn, and it then freezes nothing. So a misspelling that a hold shares with an
+  uncorrected event isn't refused. Refusing it would also stop the run for a real dispute that has
+  no records listed.
 
 ## Rules that must always hold
 1. A container never goes while anything inside it, however deep, has to stay.
@@ -31,9 +32,9 @@ Destruction can't be undone, so where SPEC.md is silent the program mostly keeps
 - Any mistake in the entries refuses the whole run: a repeated or unknown id, a circle, an item
   inside a record, two corrections of one event, an undated event that withdraws nothing, or a hold
   that has no target or is lifted before it's placed.
-- A hold that names an unknown item or category, or a matter that no record or event mentions,
-  refuses the dates on which it's in force. On other dates it's accepted, so that what has been
-  destroyed can leave the inventory while its old holds stay listed.
+- A hold that names an unknown item or category, or a matter that no record mentions and no event
+  still reports, refuses the dates on which it's in force. On other dates it's accepted, so that
+  what has been destroyed can leave the inventory while its old holds stay listed.
 - An event may be about a matter that no record mentions.
 - An event that's dated after the day being assessed gives its end date already, and is shown as
   "still to come".

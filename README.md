@@ -114,8 +114,8 @@ that come back. src/proved.stet states the main rules in terms of the entries th
 - An explanation has exactly the latest terms, or none if only holds keep the item. Its holds are
   exactly those in force that reach the item, or if it may go, those that reach it and were lifted
   on the day before it could.
-- A date is refused exactly when a hold in force names an item, a category or a matter that wasn't
-  entered, and the refusal names such a hold.
+- A date is refused exactly when a hold in force names an item or a category that wasn't entered, or
+  a matter that's in no record and no dated, uncorrected event. The refusal names such a hold.
 
 The proofs say nothing of a call that panics or never ends, and they don't show that `Archive.new`
 accepts any entries. The walk that puts items and categories in order isn't proved. Its result is

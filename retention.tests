@@ -425,7 +425,7 @@ test "the slips make every kind of mistake, and leave plenty of offices valid" {
     ("hold", "is lifted before it's placed"),
     ("hold", "names item I8, which isn't listed"),
     ("hold", "names category C5, which isn't listed"),
-    ("hold", "names matter case:c, which no record or event mentions"),
+    ("hold", "names matter case:c, which no record mentions and no event still reports"),
   ]
   expect kinds.filter(
     ((subject, words)) => not complaints.any(

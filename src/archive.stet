@@ -191,7 +191,7 @@ fn check_filings(stock: Inventory, plan: FilePlan) fails Problem {
 fn find_strays(freezes: [Freeze], stock: Inventory, plan: FilePlan, log: EventLog) -> List<Stray> {
   claim are_strays(result, freezes, stock, plan, log)
 
-  mentioned = mentioned_matters(stock.items, log.events)
+  mentioned = mentioned_matters(stock.items, log)
   freezes.filter_map(freeze => {
     fault: Fault = match freeze.target {
       :item(id) if not stock.nodes.has(id) => :unknown(:item, id)
@@ -204,11 +204,12 @@ fn find_strays(freezes: [Freeze], stock: Inventory, plan: FilePlan, log: EventLo
   })
 }
 
-fn mentioned_matters(items: [Item], events: [Event]) -> Set<Matter> {
-  claim every matter: Matter { result.has(matter) == is_mentioned(matter, items, events) }
+fn mentioned_matters(items: [Item], log: EventLog) -> Set<Matter> {
+  claim every matter: Matter {
+    result.has(matter) == is_mentioned(matter, items, log.events)
+  }
 
-  var mentioned = Set<Matter>()
-  for event in events { mentioned.add(event.milestone.matter) }
+  var mentioned = log.reported_matters()
   for item in items {
     if item.kind is :record(filing) { mentioned.extend(filing.matters) }
   }

@@ -1,6 +1,6 @@
 // Trigger events, and which of them count once they've been corrected.
 import time { Date }
-import ./matters { Milestone }
+import ./matters { Matter, Milestone }
 import ./names { Id, Problem }
 import ./outline { Link }
 
@@ -112,6 +112,19 @@ pub fn EventLog.set_aside_for(self, milestone: Milestone) -> List<SetAside> {
   claim are_set_aside(@events, milestone, @latest(milestone), result)
 
   @set_aside.get(milestone) else []
+}
+
+// Returns the matters that something has happened to, by an event that hasn't been corrected.
+pub fn EventLog.reported_matters(self) -> Set<Matter> {
+  claim every matter: Matter {
+    result.has(matter) == any event in @events {
+      event.milestone.matter == matter and reports(@events, event, event.milestone)
+    }
+  }
+
+  var found = Set<Matter>()
+  for milestone, _ in @occurrences { found.add(milestone.matter) }
+  found
 }
 
 // Returns the id of each corrected event, with the id of its correction.

@@ -33,7 +33,8 @@ Problem is Shown {
     complaint = match @fault {
       :listed_twice => "is listed twice"
       :unknown(subject, id) => "names {subject.name} {id}, which isn't listed"
-      :unknown_matter(matter) => "names matter {matter}, which no record or event mentions"
+      :unknown_matter(matter) =>
+        "names matter {matter}, which no record mentions and no event still reports"
       :circular => "leads back to itself"
       :inside_record(record) => "is inside {record}, which is a record and not a container"
       :selects_nothing => "names no item, category or matter"

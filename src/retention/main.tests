@@ -52,8 +52,10 @@ test "a mistake in the entries stops the run before it prints anything" with sce
 
     heading = "id,items,categories,matters,placed,lifted"
     write_file("example/holds.csv", "{heading}\nH,,,employee:anne,2020-01-01,\n")
-    expect run_command("example --on 2027-01-06")
-      == refused(1, "hold H names matter employee:anne, which no record or event mentions")
+    expect run_command("example --on 2027-01-06") == refused(
+      1,
+      "hold H names matter employee:anne, which no record mentions and no event still reports",
+    )
 
     write_file("example/holds.csv", "{heading}\nH,BOX-1,,,2020-01-01,2019-01-01\n")
     expect run_command("example --on 2027-01-06")
