@@ -117,3 +117,11 @@ test "a hold is named while it's in force, or if it was the last thing to keep t
   expect reasons(records, id, "2013-01-01") == "H2 on R"
   expect reasons(records, id, "2015-01-01") == "T on R, H2 on R"
 }
+
+test "a category, a matter or a target that's listed twice gives its reason once" {
+  target = holds.Target.matter(matter("contract:a"))
+  records = office([record("R", "", "deals deals", "contract:a contract:A")], holds: [
+    holds.Hold { id: "H", targets: [target, target], placed: date("2020-01-01") },
+  ])
+  expect reasons(records, "R", "2021-01-01") == "C on R, H on R"
+}
