@@ -1,7 +1,7 @@
 // Compares the library with a slow model, on small random offices. The model follows the words of
 // README.md, walks the calendar a day at a time, and calls none of the library's rules.
 import random
-import ./src/offices { any_date, any_office, make_slip, without_repeats }
+import ./src/offices { any_date, any_office, make_slip }
 import ./src/samples { date }
 
 // The model writes an end as a date's text, or as one of these, which sort after every date.
@@ -436,7 +436,7 @@ test "the slips make every kind of mistake, and leave plenty of offices valid" {
 
 test "no reason is given twice" (seed: u32) {
   var rng = random.new(seed)
-  office = without_repeats(any_office(edit rng))
+  office = any_office(edit rng)
   records = Archive.new(office)
   assessed = Assessment.new(records, any_date(edit rng))
   for item in office.items {
