@@ -3,6 +3,7 @@ import time { Date }
 import ./calendar { Rank, no_rank }
 import ./file_plan { FilePlan }
 import ./inventory { Item }
+import ./lists { once_each }
 import ./marks { Marks }
 import ./matters { Matter }
 import ./names { Id, Problem }
@@ -104,12 +105,8 @@ pub fn HoldRegister.new(holds: [Hold], plan: FilePlan) -> HoldRegister fails Pro
   }
 
   check(holds)
-  freezes = holds.flat_map(hold => hold.targets.map(target => Freeze {
-    hold: hold.id,
-    target,
-    placed: hold.placed,
-    lifted: hold.lifted,
-  }))
+  freezes = holds.flat_map(hold => once_each(hold.targets)
+    .map(target => Freeze { hold: hold.id, target, placed: hold.placed, lifted: hold.lifted }))
 
   by_target = index(freezes)
   is_held = plan.categories.map(category => by_target.has(:category(category.id)))
@@ -177,10 +174,10 @@ fn HoldRegister.targets_of(self, item: Item, plan: FilePlan) -> List<Target> {
       }
     }
 
-    add_new(edit targets, @held_at_or_above(filed, plan))
+    targets.append(@held_at_or_above(filed, plan))
   }
 
-  targets
+  once_each(targets)
 }
 
 fn HoldRegister.held_at_or_above(self, category: Id, plan: FilePlan) -> List<Target> {
@@ -192,12 +189,4 @@ fn HoldRegister.held_at_or_above(self, category: Id, plan: FilePlan) -> List<Tar
 
   node = plan.nodes.get(category) else panic("a record's categories were checked")
   @held_categories.at_or_above(node).map(above => Target.category(plan.categories[above].id))
-}
-
-fn add_new(edit targets: List<Target>, more: [Target]) {
-  claim every target: Target {
-    targets.has(target) == ((old targets).has(target) or more.has(target))
-  }
-
-  for target in more { targets.push_unique(target) }
 }

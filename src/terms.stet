@@ -5,6 +5,7 @@ import ./calendar { End, Period }
 import ./events { EventLog, Occurrence, SetAside }
 import ./file_plan { FilePlan, Schedule }
 import ./inventory { Filing }
+import ./lists { once_each }
 import ./matters { Milestone }
 import ./names { Id }
 
@@ -151,11 +152,18 @@ pub fn of_record(filing: Filing, plan: FilePlan, log: EventLog) -> List<Term> {
   }
 
   if filing.categories.is_empty() { return [Term { basis: :unfiled, end: :undetermined }] }
+  categories = once_each(filing.categories)
+  prove every category in categories { filing.categories.has(category) }
+  prove every category in filing.categories { categories.has(category) }
   var terms = List<Term>()
-  for at, category in filing.categories {
+  for at, category in categories {
     invariant every on: Date {
       any_lasts_to(terms, on)
-        == any done in filing.categories[..at] { is_kept_under(done, filing, plan, log, on) }
+        == any done in categories[..at] { is_kept_under(done, filing, plan, log, on) }
+    }
+
+    invariant every term: Term {
+      terms.has(term) == any done in categories[..at] { term.is_under(done, filing, plan, log) }
     }
 
     terms.append(of_category(category, filing, plan, log))
@@ -212,7 +220,7 @@ fn of_schedule(schedule: Schedule, category: Id, filing: Filing, log: EventLog) 
       },
     ]
     :after(:event(kind, action), period) => {
-      matters = filing.matters.filter(matter => matter.kind == kind)
+      matters = once_each(filing.matters.filter(matter => matter.kind == kind))
       if matters.is_empty() {
         return [Term { basis: :schedule(schedule, category, :no_matter), end: :undetermined }]
       }
