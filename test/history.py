@@ -40,6 +40,42 @@ def holds_on_a_category(count):
     return {"holds": old_holds([",C0,"] * count)}
 
 
+def holds_on_a_matter(count):
+    return {"holds": old_holds([",,case:a"] * count)}
+
+
+def holds_on_a_box(count):
+    return {"holds": old_holds(["B,,"] * count)}
+
+
+def holds_on_nested_categories(count):
+    return {
+        "categories": [f"C{n},C{n + 1}" for n in range(count)] + [f"C{count},"],
+        "holds": old_holds(f",C{n}," for n in range(count)),
+    }
+
+
+def holds_on_nested_boxes(count):
+    return {
+        "inventory": ["B0,box,,,,", f"R,record,B{ITEMS - 1},C0,case:a,"]
+        + [f"B{n},box,B{n - 1},,," for n in range(1, ITEMS)],
+        "holds": old_holds(f"B{n},," for n in reversed(range(count))),
+    }
+
+
+def corrections(count):
+    """Each is earlier than the last, so they're all named unless the reasons are left out."""
+    return {
+        "events": [
+            f"E{n},case:a,closed,{day(-n)},{f'E{n - 1}' if n else ''}" for n in range(count)
+        ]
+    }
+
+
+def repeated_reports(count):
+    return {"events": [f"E{n},case:a,closed,{day(0)}," for n in range(count)]}
+
+
 def processor_seconds(rows, options):
     """Takes the least of three runs, since other scripts share the machine."""
     for name, heading in HEADINGS.items():
@@ -58,7 +94,7 @@ def processor_seconds(rows, options):
 
 
 def is_cheap(history, count, *options):
-    """`count` entries at most double the input, and add nothing to the output."""
+    """The history is never much larger than the inventory, and adds little to the output."""
     ratio = processor_seconds(history(count), options) / processor_seconds(history(1), options)
     print(f"{history.__name__}: {count} take {ratio:.1f} times as long as one")
     return ratio < 5
@@ -66,4 +102,13 @@ def is_cheap(history, count, *options):
 
 with tempfile.TemporaryDirectory() as work:
     os.chdir(work)
-    assert is_cheap(holds_on_a_category, 1000)
+    results = [
+        is_cheap(holds_on_a_category, 1000),
+        is_cheap(holds_on_a_matter, 1000),
+        is_cheap(holds_on_a_box, 5000),
+        is_cheap(holds_on_nested_categories, 1000),
+        is_cheap(holds_on_nested_boxes, ITEMS),
+        is_cheap(corrections, 1000, "--brief"),
+        is_cheap(repeated_reports, 1000, "--brief"),
+    ]
+    assert all(results)
