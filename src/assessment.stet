@@ -5,9 +5,9 @@ import time { Date }
 import ./archive { Archive }
 import ./calendar { End, Rank, no_rank }
 import ./holds { Freeze }
-import ./marks { Marks }
 import ./names { Id, Problem }
 import ./peaks { Peaks }
+import ./ridges { Ridges }
 import ./terms { Term }
 
 pub type Standing =
@@ -18,14 +18,12 @@ pub type Standing =
 pub type Assessment {
   pub readonly archive: read Archive,
   pub readonly on: Date,
-  frozen: Peaks,  // Each item's value is the last day up to `on` that a hold selected it.
-  ever_frozen: Marks,
+  frozen: Peaks,         // Each item's value is the last day up to `on` that a hold selected it.
+  frozen_above: Ridges,  // The same values, for looking up the tree.
 }
-  claim @frozen.tree == @archive.inventory.tree and @ever_frozen.tree == @frozen.tree
-  claim every node, day in @frozen.values {
-    is_last_frozen_day(@archive, node, @on, day)
-      and @ever_frozen.is_marked[node] == (day != no_rank)
-  }
+  claim @frozen.tree == @archive.inventory.tree and @frozen_above.tree == @frozen.tree
+  claim @frozen_above.values == @frozen.values
+  claim every node, day in @frozen.values { is_last_frozen_day(@archive, node, @on, day) }
 
 // Whether a hold selects this very item.
 pub spec fn is_on_item(freeze: Freeze, records: Archive, node: Int) -> Bool {
@@ -127,8 +125,8 @@ pub fn Assessment.new(records: Archive, on: Date) -> Assessment fails Problem {
 
   tree = records.inventory.tree
   days = List.filled_by(tree.size(), node => last_frozen_day(records, node, on))
-  ever_frozen = Marks.new(tree, days.map(day => day != no_rank))
-  Assessment { archive: records, on, frozen: Peaks.new(tree, days), ever_frozen }
+  frozen_above = Ridges.new(tree, days)
+  Assessment { archive: records, on, frozen: Peaks.new(tree, days), frozen_above }
 }
 
 fn last_frozen_day(records: Archive, node: Size, on: Date) -> Rank {
@@ -190,9 +188,7 @@ fn Assessment.last_held_day(self, node: Size) -> Rank {
 
   claim any other, day in @frozen.values { @overlap(node, other) and day == result }
 
-  var last = @frozen.highest[node]
-  for above in @ever_frozen.at_or_above(node) { last = max(last, @frozen.values[above]) }
-  last
+  max(@frozen.highest[node], @frozen_above.highest(node))
 }
 
 // A container never goes while anything inside it has to stay.

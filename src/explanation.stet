@@ -154,13 +154,13 @@ fn Assessment.frozen_to(self, node: Size, day: Rank) -> List<Size> {
     result.has(other) == (@overlap(node, other) and last == day)
   }
 
-  around =
-    @ever_frozen.at_or_above(node).filter(above => above != node and @frozen.values[above] == day)
-  if @frozen.highest[node] == day {
-    around.reversed() + @frozen.summits(node)
-  } else {
-    around.reversed()
+  var found = List<Size>()
+  if @frozen_above.highest(node) == day {
+    found = @frozen_above.crests(node).filter(above => above != node).reversed()
   }
+
+  if @frozen.highest[node] == day { found.extend(@frozen.summits(node)) }
+  found
 }
 
 fn Assessment.own_holds_lasting_to(self, node: Size, day: Rank) -> List<HoldReason> {

@@ -155,6 +155,16 @@ pub proof fn Forest.overlap_widens(self, inner: Int, outer: Int, other: Int) {
   claim if @is_within(inner, other) { @is_within(outer, other) or @is_within(other, outer) }
 }
 
+// Whatever is above a node is above all that's inside it too.
+pub proof fn Forest.ancestors_are_passed_down(self, inner: Int, middle: Int) {
+  require @is_within(inner, middle)
+  claim every outer in 0..@parents.size {
+    if @is_within(middle, outer) { @is_within(inner, outer) }
+  } by {
+    if @is_within(middle, outer) { descent_is_transitive(@parents, inner, middle, outer) }
+  }
+}
+
 // A subtree is its top and the subtrees of its children.
 pub proof fn Forest.subtree_splits(self, inner: Int, outer: Int) {
   claim @is_within(inner, outer)
