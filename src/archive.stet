@@ -31,7 +31,6 @@ pub type Archive {
   internal readonly retention: Peaks,  // Each item's value is the rank of its latest own term.
   internal readonly stray_freezes: List<Stray>,
 }
-  claim @register.is_for(@plan)
   claim @retention.tree == @inventory.tree and @own_terms.size == @inventory.items.size
   claim every node, own in @own_terms { is_latest_rank(own, @retention.values[node]) }
   claim every node, own in @own_terms { are_terms_of(own, node, @inventory, @plan, @log) }
@@ -159,7 +158,7 @@ pub fn Archive.new(take entries: Entries) -> Archive fails Problem {
   plan = FilePlan.new(entries.categories, take entries.schedules)
   stock = Inventory.new(entries.items)
   log = EventLog.new(take entries.events)
-  register = HoldRegister.new(entries.holds, plan)
+  register = HoldRegister.new(entries.holds)
   check_filings(stock, plan)
 
   own_terms = List.filled_by(stock.items.size, node => terms_of(node, stock, plan, log))

@@ -4,6 +4,7 @@ part explanation, assessment_lemmas
 import time { Date }
 import ./archive { Archive }
 import ./calendar { End, Rank, no_rank }
+import ./hold_index { HoldIndex }
 import ./holds { Freeze }
 import ./names { Id, Problem }
 import ./peaks { Peaks }
@@ -18,9 +19,11 @@ pub type Standing =
 pub type Assessment {
   pub readonly archive: read Archive,
   pub readonly on: Date,
+  hold_index: HoldIndex,
   frozen: Peaks,         // Each item's value is the last day up to `on` that a hold selected it.
   frozen_above: Ridges,  // The same values, for looking up the tree.
 }
+  claim @hold_index.is_for(@archive.plan) and @hold_index.is_of(@archive.register.freezes, @on)
   claim @frozen.tree == @archive.inventory.tree and @frozen_above.tree == @frozen.tree
   claim @frozen_above.values == @frozen.values
   claim every node, day in @frozen.values { is_last_frozen_day(@archive, node, @on, day) }
@@ -124,25 +127,23 @@ pub fn Assessment.new(records: Archive, on: Date) -> Assessment fails Problem {
   }
 
   tree = records.inventory.tree
-  days = List.filled_by(tree.size(), node => last_frozen_day(records, node, on))
+  indexed = HoldIndex.new(records.register.freezes, records.plan, on)
+  days = List.filled_by(tree.size(), node => last_frozen_day(records, indexed, node, on))
   frozen_above = Ridges.new(tree, days)
-  Assessment { archive: records, on, frozen: Peaks.new(tree, days), frozen_above }
+  Assessment {
+    archive: records,
+    on,
+    hold_index: indexed,
+    frozen: Peaks.new(tree, days),
+    frozen_above,
+  }
 }
 
-fn last_frozen_day(records: Archive, node: Size, on: Date) -> Rank {
+fn last_frozen_day(records: Archive, indexed: HoldIndex, node: Size, on: Date) -> Rank {
+  proved require indexed.is_for(records.plan) and indexed.is_of(records.register.freezes, on)
   claim is_last_frozen_day(records, node, on, result)
 
-  freezes = records.register.selecting(records.inventory.items[node], records.plan)
-  var last = no_rank
-  for at, freeze in freezes {
-    invariant no_rank <= last <= on.day_number()
-    invariant every done in freezes[..at] { done.last_day_by(on) <= last }
-    invariant last == no_rank or any done in freezes { done.last_day_by(on) == last }
-
-    last = max(last, freeze.last_day_by(on))
-  }
-
-  last
+  indexed.last_day(records.inventory.items[node], records.plan)
 }
 
 // Returns none if there's no such item.

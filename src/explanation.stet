@@ -165,12 +165,12 @@ fn Assessment.frozen_to(self, node: Size, day: Rank) -> List<Size> {
 
 fn Assessment.own_holds_lasting_to(self, node: Size, day: Rank) -> List<HoldReason> {
   require node < @archive.inventory.items.size
+  proved require @frozen.values[node] <= day
   claim every reason: HoldReason {
     result.has(reason) == (@is_hold_on(node, reason) and reason.freeze.last_day_by(@on) == day)
   }
 
   item = @archive.inventory.items[node]
-  @archive.register.selecting(item, @archive.plan)
-    .filter(freeze => freeze.last_day_by(@on) == day)
+  @hold_index.lasting_to(item, @archive.plan, day)
     .map(freeze => HoldReason { item: item.id, freeze })
 }

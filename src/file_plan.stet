@@ -120,10 +120,15 @@ pub spec fn FilePlan.governs(self, schedule: Schedule, category: Id) -> Bool {
     }
 }
 
+pub fn FilePlan.node_of(self, category: Id) -> Size {
+  claim @nodes.get(category) == result
+
+  @nodes.get(category) else panic("a record's categories were checked")
+}
+
 pub fn FilePlan.schedules_for(self, category: Id) -> [Schedule] {
   claim every schedule: Schedule { result.has(schedule) == @governs(schedule, category) }
 
-  node = @nodes.get(category) else panic("a record's categories were checked")
-  owner = @scheduled.nearest(node) else return []
+  owner = @scheduled.nearest(@node_of(category)) else return []
   @own_schedules[owner]
 }

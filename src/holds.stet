@@ -4,7 +4,6 @@ import ./calendar { Rank, no_rank }
 import ./file_plan { FilePlan }
 import ./inventory { Item }
 import ./lists { once_each }
-import ./marks { Marks }
 import ./matters { Matter }
 import ./names { Id, Problem }
 
@@ -64,28 +63,8 @@ pub spec fn selects(target: Target, item: Item, plan: FilePlan) -> Bool {
   }
 }
 
-pub type HoldRegister {
-  pub readonly freezes: List<Freeze>,
-  by_target: Map<Target, List<Freeze>>,
-  held_categories: Marks,
-}
-  claim is_index(@by_target, @freezes)
+pub type HoldRegister { pub readonly freezes: List<Freeze> }
   claim every freeze in @freezes { freeze.is_ever_in_force() }
-
-spec fn is_index(by_target: Map<Target, List<Freeze>>, freezes: [Freeze]) -> Bool {
-  (every freeze in freezes {
-    by_target.get(freeze.target) is some(listed) and listed.has(freeze)
-  })
-    and every target, listed in by_target {
-      every freeze in listed { freeze.target == target and freezes.has(freeze) }
-    }
-}
-
-pub spec fn HoldRegister.is_for(self, plan: FilePlan) -> Bool {
-  @held_categories.tree == plan.scheduled.tree and every node, category in plan.categories {
-    @held_categories.is_marked.get(node) == @by_target.has(:category(category.id))
-  }
-}
 
 // Whether `freezes` has each target of each hold, and nothing else.
 pub spec fn are_freezes_of(freezes: [Freeze], holds: [Hold]) -> Bool {
@@ -99,18 +78,14 @@ pub spec fn are_freezes_of(freezes: [Freeze], holds: [Hold]) -> Bool {
     }
 }
 
-pub fn HoldRegister.new(holds: [Hold], plan: FilePlan) -> HoldRegister fails Problem {
-  claim if succeeds {
-    result.is_for(plan) and are_freezes_of(result.freezes, holds)
-  }
+pub fn HoldRegister.new(holds: [Hold]) -> HoldRegister fails Problem {
+  claim if succeeds { are_freezes_of(result.freezes, holds) }
 
   check(holds)
   freezes = holds.flat_map(hold => once_each(hold.targets)
     .map(target => Freeze { hold: hold.id, target, placed: hold.placed, lifted: hold.lifted }))
 
-  by_target = index(freezes)
-  is_held = plan.categories.map(category => by_target.has(:category(category.id)))
-  HoldRegister { freezes, by_target, held_categories: Marks.new(plan.scheduled.tree, is_held) }
+  HoldRegister { freezes }
 }
 
 fn check(holds: [Hold]) fails Problem {
@@ -130,63 +105,4 @@ fn check(holds: [Hold]) fails Problem {
       fail Problem { subject: :hold, id: hold.id, fault: :lifted_before_placed }
     }
   }
-}
-
-fn index(freezes: [Freeze]) -> Map<Target, List<Freeze>> {
-  claim is_index(result, freezes)
-
-  var by_target = Map<Target, List<Freeze>>()
-  for at, freeze in freezes {
-    invariant is_index(by_target, freezes[..at])
-
-    by_target.get_or_insert(freeze.target, []).push(freeze)
-  }
-
-  by_target
-}
-
-// Lists the holds that select this very item, on any date.
-pub fn HoldRegister.selecting(self, item: Item, plan: FilePlan) -> List<Freeze> {
-  proved require @is_for(plan)
-  claim every freeze: Freeze {
-    result.has(freeze) == (@freezes.has(freeze) and selects(freeze.target, item, plan))
-  }
-
-  @targets_of(item, plan).flat_map(target => @by_target.get(target) else [])
-}
-
-// Lists the targets that select an item, leaving out the categories that no hold names.
-fn HoldRegister.targets_of(self, item: Item, plan: FilePlan) -> List<Target> {
-  proved require @is_for(plan)
-  claim every target in result { selects(target, item, plan) }
-  claim every target, _ in @by_target {
-    if selects(target, item, plan) { result.has(target) }
-  }
-
-  var targets: List<Target> = [:item(item.id)]
-  :record(filing) = item.kind else return targets
-  targets.append(filing.matters.map(matter => Target.matter(matter)))
-  for at, filed in filing.categories {
-    invariant every target, _ in @by_target {
-      if target is :category(id)
-          and any done in filing.categories[..at] { plan.is_under(done, id) } {
-        targets.has(target)
-      }
-    }
-
-    targets.append(@held_at_or_above(filed, plan))
-  }
-
-  once_each(targets)
-}
-
-fn HoldRegister.held_at_or_above(self, category: Id, plan: FilePlan) -> List<Target> {
-  proved require @is_for(plan)
-  claim every target: Target {
-    result.has(target)
-      == (@by_target.has(target) and target is :category(id) and plan.is_under(category, id))
-  }
-
-  node = plan.nodes.get(category) else panic("a record's categories were checked")
-  @held_categories.at_or_above(node).map(above => Target.category(plan.categories[above].id))
 }

@@ -1,4 +1,5 @@
-// Finds the marked nodes at or above a node, without visiting the unmarked ones between them.
+// Finds the nearest marked node at or above a node, without visiting the unmarked ones between
+// them.
 import ./forest { Forest }
 
 pub type Marks {
@@ -36,26 +37,4 @@ pub fn Marks.nearest(self, node: Size) -> Size? {
   claim is_nearest(@tree, @is_marked, node, result)
 
   @nearest_marks[node]
-}
-
-// Lists the marked nodes at or above a node, nearest first.
-pub fn Marks.at_or_above(self, node: Size) -> List<Size> {
-  claim every mark in result { mark < @is_marked.size }
-  claim every other, is_marked in @is_marked {
-    result.has(other) == (is_marked and @tree.is_within(node, other))
-  }
-
-  var found = List<Size>(), next = @nearest_marks[node]
-  while next is some(mark) {
-    invariant if next is some(at) { at < @is_marked.size and @is_marked[at] }
-    invariant every other, is_marked in @is_marked {
-      (is_marked and @tree.is_within(node, other))
-        == (found.has(other) or is_marked and next is some(at) and @tree.is_within(at, other))
-    }
-
-    found.push(mark)
-    next = if @tree.parents[mark] is some(above) { @nearest_marks[above] } else { none }
-  }
-
-  found
 }
