@@ -58,6 +58,7 @@ pub type HoldReason = assessment.HoldReason
 pub type Term = terms.Term
 pub type Basis = terms.Basis
 pub type Start = terms.Start
+pub type History = events.History
 pub type Occurrence = events.Occurrence
 pub type SetAside = events.SetAside
 pub type Freeze = holds.Freeze

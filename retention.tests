@@ -181,12 +181,12 @@ fn start_text(start: terms.Start) -> Text {
     :not_needed => "no start"
     :creation(day) => "creation on {day_text(day)}"
     :no_matter => "no matter"
-    :milestone(milestone, latest, set_aside) => event_start(
+    :milestone(milestone, history) => event_start(
       milestone,
-      latest?.event,
-      latest?.date,
-      latest?.corrects,
-      set_aside.map(aside => "{aside.event} by {aside.corrected_by}"),
+      history.latest?.event,
+      history.latest?.date,
+      history.latest?.corrects,
+      history.set_aside.map(aside => "{aside.event} by {aside.corrected_by}"),
     )
   }
 }

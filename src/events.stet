@@ -13,6 +13,9 @@ pub data Occurrence { event: Id, date: Date, corrects: Id? }
 // An event that would have counted if it hadn't been corrected.
 pub data SetAside { event: Id, corrected_by: Id }
 
+// The events that an explanation names for one milestone.
+pub data History { latest: Occurrence?, set_aside: List<SetAside> }
+
 // Whether an event says when the milestone was reached, and hasn't been corrected.
 pub spec fn reports(events: [Event], event: Event, milestone: Milestone) -> Bool {
   event.milestone == milestone
@@ -79,16 +82,14 @@ spec fn are_corrections(corrections: Map<Id, Id>, events: [Event]) -> Bool {
 pub type EventLog {
   pub readonly events: List<Event>,
   occurrences: Map<Milestone, Occurrence>,
-  set_aside: Map<Milestone, List<SetAside>>,
+  // Any number of records may cite a history, so they share it.
+  histories: Map<Milestone, Frozen<History>>,
 }
   claim every milestone: Milestone { is_latest(@events, milestone, @occurrences.get(milestone)) }
-  claim every milestone: Milestone {
-    are_set_aside(
-      @events,
-      milestone,
-      @occurrences.get(milestone),
-      @set_aside.get(milestone) else [],
-    )
+  claim every event in @events { @histories.has(event.milestone) }
+  claim every milestone, history in @histories {
+    history.latest == @occurrences.get(milestone)
+      and are_set_aside(@events, milestone, history.latest, history.set_aside)
   }
 
 pub fn EventLog.new(take events: List<Event>) -> EventLog fails Problem {
@@ -97,7 +98,16 @@ pub fn EventLog.new(take events: List<Event>) -> EventLog fails Problem {
   corrections = checked_corrections(events)
   occurrences = latest_occurrences(events)
   set_aside = list_set_aside(events, corrections, occurrences)
-  EventLog { events, occurrences, set_aside }
+  var histories = Map<Milestone, Frozen<History>>()
+  for event in events {
+    if histories.has(event.milestone) { continue }
+    histories[event.milestone] = Frozen.of(History {
+      latest: occurrences.get(event.milestone),
+      set_aside: set_aside.get(event.milestone) else [],
+    })
+  }
+
+  EventLog { events, occurrences, histories }
 }
 
 // A milestone can be reached more than once, as when a contract is revived. The latest counts.
@@ -107,11 +117,12 @@ pub fn EventLog.latest(self, milestone: Milestone) -> Occurrence? {
   @occurrences.get(milestone)
 }
 
-// Lists the corrections that made the milestone earlier or undid it, apart from `latest` itself.
-pub fn EventLog.set_aside_for(self, milestone: Milestone) -> List<SetAside> {
-  claim are_set_aside(@events, milestone, @latest(milestone), result)
+// Gives the latest report, and any other corrections that made the milestone earlier or undid it.
+pub fn EventLog.history(self, milestone: Milestone) -> Frozen<History> {
+  claim result.latest == @latest(milestone)
+  claim are_set_aside(@events, milestone, result.latest, result.set_aside)
 
-  @set_aside.get(milestone) else []
+  @histories.get(milestone) else Frozen.of(History { latest: none, set_aside: [] })
 }
 
 // Returns the matters that something has happened to, by an event that hasn't been corrected.

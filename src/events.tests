@@ -18,7 +18,7 @@ test "a correction replaces an event, with an earlier date or a later one" {
   log = EventLog.new([ended("E2", "case:a", corrected, "E1"), ended("E1", "case:a", "2020-01-01")])
   expect log.latest(ending("case:a"))
     == Occurrence { event: "E2", date: date(corrected), corrects: "E1" }
-  expect log.set_aside_for(ending("case:a")).is_empty()
+  expect log.history(ending("case:a")).set_aside.is_empty()
 }
 
 test "a correction can move an event to another matter" {
@@ -27,7 +27,7 @@ test "a correction can move an event to another matter" {
     ended("E2", "case:b", "2020-01-01", "E1"),
   ])
   expect latest_date(log, "case:a") is none and latest_date(log, "case:b") == date("2020-01-01")
-  expect log.set_aside_for(ending("case:a")) == [SetAside { event: "E1", corrected_by: "E2" }]
+  expect log.history(ending("case:a")).set_aside == [SetAside { event: "E1", corrected_by: "E2" }]
 }
 
 test "a withdrawal is named only if the withdrawn event would have counted" {
@@ -38,7 +38,7 @@ test "a withdrawal is named only if the withdrawn event would have counted" {
     ended("E3", "case:a", other),
   ])
   expect latest_date(log, "case:a") == date(other)
-  expect log.set_aside_for(ending("case:a")).is_empty() == (other == "2021-01-01")
+  expect log.history(ending("case:a")).set_aside.is_empty() == (other == "2021-01-01")
 }
 
 test "withdrawing a correction doesn't bring the first event back" {

@@ -2,7 +2,7 @@
 // applies to it, and stays until all of them have ended.
 import time { Date }
 import ./calendar { End, Period }
-import ./events { EventLog, Occurrence, SetAside }
+import ./events { EventLog, History }
 import ./file_plan { FilePlan, Schedule }
 import ./inventory { Filing }
 import ./lists { once_each }
@@ -21,7 +21,7 @@ pub type Basis =
 pub type Start =
   | not_needed  // The schedule is permanent.
   | creation(Date?)
-  | milestone(Milestone, Occurrence?, List<SetAside>)
+  | milestone(Milestone, Frozen<History>)
   | no_matter  // The record is about no matter of the trigger's kind.
 
 // Whether a period has yet to start, or to pass its last day.
@@ -92,13 +92,12 @@ pub spec fn gives(
     :permanent => start is :not_needed and end is :forever
     :after(:created, period) =>
       start == :creation(filing.created) and is_end_of(end, period, filing.created)
-    :after(:event(kind, action), period) => if start is :milestone(milestone, latest, set_aside) {
+    :after(:event(kind, action), period) => if start is :milestone(milestone, history) {
       filing.matters.has(milestone.matter)
         and milestone.matter.kind == kind
         and milestone.action == action
-        and latest == log.latest(milestone)
-        and set_aside == log.set_aside_for(milestone)
-        and is_end_of(end, period, latest?.date)
+        and history == log.history(milestone)
+        and is_end_of(end, period, log.latest(milestone)?.date)
     } else {
       start is :no_matter
         and end is :undetermined
@@ -228,7 +227,7 @@ fn of_schedule(schedule: Schedule, category: Id, filing: Filing, log: EventLog) 
       matters.map(matter => {
         milestone = Milestone { matter, action }
         latest = log.latest(milestone)
-        start = Start.milestone(milestone, latest, log.set_aside_for(milestone))
+        start = Start.milestone(milestone, log.history(milestone))
         Term { basis: :schedule(schedule, category, start), end: end_of(period, latest?.date) }
       })
     }

@@ -78,9 +78,15 @@ fn period_text(trigger: Trigger, period: Period, start: Start, end: End, on: Dat
   match start {
     :creation(some(date)) => "{period} after creation on {date}{beyond}"
     :creation(none) => "{period} after creation, but no creation date is listed"
-    :milestone(milestone, some(latest), set_aside) => "{period} after {milestone} on {latest.date} ({event_text(latest, on)}){beyond}{set_aside_text(set_aside)}"
-    :milestone(milestone, none, set_aside) =>
-      "{period} after {milestone}, which hasn't happened{set_aside_text(set_aside)}"
+    :milestone(milestone, history) => {
+      happened = if history.latest is some(latest) {
+        " on {latest.date} ({event_text(latest, on)}){beyond}"
+      } else {
+        ", which hasn't happened"
+      }
+
+      "{period} after {milestone}{happened}{set_aside_text(history.set_aside)}"
+    }
     :no_matter => "{period} after {trigger}, but the record names no matter of that kind"
     :not_needed => panic("only a permanent schedule has no start")
   }
