@@ -85,3 +85,14 @@ test "every event that was set aside is named, in the order that they're listed"
   expect first_lines(office([record("R", "", "deals", "contract:a")], events))[1]
     == "  schedule C of deals: 6 months after contract:a ended, which hasn't happened; event E1 was set aside by E2; event E2 was set aside by E3"
 }
+
+test "every report on the date that counts is named" {
+  events = [
+    ended("E1", "contract:a", "2024-10-01"),
+    ended("E2", "contract:a", "2030-01-01"),
+    ended("E3", "contract:a", "2024-10-01", "E2"),
+    ended("E4", "contract:a", "2024-09-30"),
+  ]
+  expect first_lines(office([record("R", "", "deals", "contract:a")], events))[1]
+    == "  schedule C of deals: 6 months after contract:a ended on 2024-10-01 (event E1; event E3, correcting E2)"
+}
