@@ -37,14 +37,12 @@ fn is_in(office: Entries, inner: Item, outer: Item) -> Bool {
 }
 
 // Words a start that's an event. Both the model and the library's answer go through this.
-fn event_start(
-  milestone: Milestone,
-  event: Id?,
-  day: Date?,
-  corrects: Id?,
-  set_aside: [Text],
-) -> Text {
-  "{milestone} on {day_text(day)} by {event else "none"} correcting {corrects else "none"}, {set_aside.sorted()} set aside"
+fn event_start(milestone: Milestone, cited: [Text], set_aside: [Text]) -> Text {
+  "{milestone} by {cited.sorted()}, {set_aside.sorted()} set aside"
+}
+
+fn citation(event: Id, day: Date?, corrects: Id?) -> Text {
+  "{event} on {day_text(day)} correcting {corrects else "none"}"
 }
 
 fn day_text(day: Date?) -> Text {
@@ -60,15 +58,17 @@ fn model_start(office: Entries, milestone: Milestone) -> (Text, Date?) {
   reports = office.events.filter(event => event.milestone == milestone and event.date is not none)
   standing = reports.filter(event => correction_of(office, event) is none)
   latest = standing.filter_map(event => event.date).max()
-  cited = standing.first_where(event => event.date == latest)
+  cited = standing.filter(event => event.date == latest)
   set_aside = reports.filter_map(event => {
     correction = try correction_of(office, event)
     day = try event.date
-    if correction == cited?.id or latest is some(last) and day <= last { return none }
+    if cited.any(other => other.id == correction) { return none }
+    if latest is some(last) and day <= last { return none }
     "{event.id} by {correction}"
   })
 
-  (event_start(milestone, cited?.id, latest, cited?.corrects, set_aside), latest)
+  citations = cited.map(event => citation(event.id, event.date, event.corrects))
+  (event_start(milestone, citations, set_aside), latest)
 }
 
 // Returns each start that a schedule counts from, with the end that it gives.
@@ -183,9 +183,7 @@ fn start_text(start: terms.Start) -> Text {
     :no_matter => "no matter"
     :milestone(milestone, history) => event_start(
       milestone,
-      history.latest?.event,
-      history.latest?.date,
-      history.latest?.corrects,
+      if history.latest is some(one) { [citation(one.event, one.date, one.corrects)] } else { [] },
       history.set_aside.map(aside => "{aside.event} by {aside.corrected_by}"),
     )
   }
@@ -377,7 +375,7 @@ test "the random offices have plenty of items that may go or stay, and every kin
     "no start",
     "no matter",
     "creation on no date",
-    "on no date by none",
+    "ended by [],",
     "correcting E",
     "of item",
     "of category",
@@ -443,4 +441,24 @@ test "no reason is given twice" (seed: u32) {
     told = assessed.explain(item.id) else panic("the item is listed")
     expect told.terms.size + told.holds.size == answer_of(told).reasons.size
   }
+}
+
+fn answers_on(office: Entries, items: [Item], on: Date) -> List<Answer> {
+  records = Archive.new(office)
+  assessed = Assessment.new(records, on)
+  items.map(item => answer_of(assessed.explain(item.id) else panic("the item is listed")))
+}
+
+test "the order of the rows changes no standing and no reason" (seed: u32) {
+  var rng = random.new(seed)
+  office = any_office(edit rng)
+  var shuffled = copy office
+  rng.shuffle(edit shuffled.categories)
+  rng.shuffle(edit shuffled.schedules)
+  rng.shuffle(edit shuffled.items)
+  rng.shuffle(edit shuffled.events)
+  rng.shuffle(edit shuffled.holds)
+
+  on = any_date(edit rng)
+  expect answers_on(shuffled, office.items, on) == answers_on(office, office.items, on)
 }
