@@ -9,8 +9,6 @@ Destruction can't be undone, so where SPEC.md is silent the program mostly keeps
   so it says what should have been decided, and not what was known then.
 - **Does a hold that starts tomorrow stop disposal today?** It doesn't. A hold counts from the day
   that it's placed, so enter a hold that's expected with today's date.
-- **Should two reports of one trigger on the same date both be named?** Only the first that's listed
-  is, since either gives the same end. Rule 7 could be read as asking for both.
 - **May a hold be on a matter that only an event mentions?** It may, unless that event has been
   corrected or withdrawn, and it then freezes nothing. So a misspelling that a hold shares with an
   uncorrected event isn't refused. Refusing it would also stop the run for a real dispute that has

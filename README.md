@@ -106,9 +106,9 @@ that come back. src/proved.stet states the main rules in terms of the entries th
   of its trigger, with month ends as above.
 - An item has exactly the terms that the entries give it. A *term* is the end that one schedule, or
   the lack of one, gives a record, or that an empty container has. It cites the category, the
-  schedule and a latest uncorrected event that gave it that end, with the event that this corrects
-  and just those that were set aside and would have counted. It's permanent only if its schedule is,
-  or if its period runs past the year 9999.
+  schedule and every uncorrected event on the date that gave it that end, with the events that these
+  correct and just those that were set aside and would have counted. It's permanent only if its
+  schedule is, or if its period runs past the year 9999.
 - The end that's given for a retained item is the latest of its terms and its contents' terms.
 - The date since which an item may go is the day after it was last retained or held.
 - An explanation has exactly the latest terms, or none if only holds keep the item. Its holds are
@@ -124,7 +124,7 @@ checked on every run, which stops if an entry was missed or is out of place.
 ## What's only tested
 - Reading the CSV files, and standardizing matters.
 - That valid entries are accepted, and that each mistake in NOTES.md is refused for what it is.
-- The order of items and of reasons, that no reason is repeated, and which event is cited in a tie.
+- The order of items and of reasons, and that no reason is repeated.
 - The wording, and the command.
 
 The tests compare standings, all that their reasons cite, and refusals with a separate slow model,

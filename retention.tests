@@ -183,7 +183,7 @@ fn start_text(start: terms.Start) -> Text {
     :no_matter => "no matter"
     :milestone(milestone, history) => event_start(
       milestone,
-      if history.latest is some(one) { [citation(one.event, one.date, one.corrects)] } else { [] },
+      history.latest.map(each => citation(each.event, each.date, each.corrects)),
       history.set_aside.map(aside => "{aside.event} by {aside.corrected_by}"),
     )
   }

@@ -1,6 +1,8 @@
 import ./samples { date, ended, ending }
 
-fn latest_date(log: EventLog, matter: Str) -> Date? { log.latest(ending(matter))?.date }
+fn latest_date(log: EventLog, matter: Str) -> Date? { log.latest(ending(matter)) }
+
+fn cited(log: EventLog) -> List<Id> { log.history(ending("case:a")).latest.map(each => each.event) }
 
 test "the latest event counts, in whatever order they're listed" {
   var events: List<Event> = [
@@ -9,15 +11,15 @@ test "the latest event counts, in whatever order they're listed" {
   ]
   if each(true, false) { events.reverse() }
   log = EventLog.new(events)
-  expect log.latest(ending("case:a"))?.event == "E2"
+  expect cited(log) == ["E2"]
   expect log.latest(ending("case:b")) is none
 }
 
 test "a correction replaces an event, with an earlier date or a later one" {
   corrected = each("2019-01-01", "2021-01-01")
   log = EventLog.new([ended("E2", "case:a", corrected, "E1"), ended("E1", "case:a", "2020-01-01")])
-  expect log.latest(ending("case:a"))
-    == Occurrence { event: "E2", date: date(corrected), corrects: "E1" }
+  expect log.history(ending("case:a")).latest
+    == [Occurrence { event: "E2", date: date(corrected), corrects: "E1" }]
   expect log.history(ending("case:a")).set_aside.is_empty()
 }
 
@@ -68,9 +70,9 @@ test "events that have no single meaning are refused" {
   }
 }
 
-test "of two reports on the latest date, the first listed is cited" {
+test "two reports on the latest date are both cited, in the order that they're listed" {
   first = ended("E1", "case:a", "2020-01-01")
   second = ended("E2", "case:a", "2020-01-01")
-  expect EventLog.new([first, second]).latest(ending("case:a"))?.event == "E1"
-  expect EventLog.new([second, first]).latest(ending("case:a"))?.event == "E2"
+  expect cited(EventLog.new([first, second])) == ["E1", "E2"]
+  expect cited(EventLog.new([second, first])) == ["E2", "E1"]
 }

@@ -51,10 +51,10 @@ proof fn the_latest_report_decides(
   on: Date,
 ) {
   require log.events == entries.events
-  claim terms.is_unexpired(period, log.latest(milestone)?.date, on)
+  claim terms.is_unexpired(period, log.latest(milestone), on)
     != has_passed_since(period, milestone, entries, on)
 
-  if log.latest(milestone) is some(latest) { periods_expire_once_passed(period, latest.date, on) }
+  if log.latest(milestone) is some(latest) { periods_expire_once_passed(period, latest, on) }
 }
 
 proof fn schedules_keep_until_they_run_out(
@@ -73,7 +73,7 @@ proof fn schedules_keep_until_they_run_out(
 
   if schedule.retention is :after(:event(_, action), period) {
     prove every matter in filing.matters {
-      terms.is_unexpired(period, log.latest(Milestone { matter, action })?.date, on)
+      terms.is_unexpired(period, log.latest(Milestone { matter, action }), on)
         != has_passed_since(period, Milestone { matter, action }, entries, on)
     } by {
       the_latest_report_decides(period, Milestone { matter, action }, entries, log, on)

@@ -39,8 +39,7 @@ pub spec fn keeps(schedule: Schedule, filing: Filing, log: EventLog, on: Date) -
     :after(:created, period) => is_unexpired(period, filing.created, on)
     :after(:event(kind, action), period) => (every matter in filing.matters { matter.kind != kind })
       or any matter in filing.matters {
-        matter.kind == kind
-          and is_unexpired(period, log.latest(Milestone { matter, action })?.date, on)
+        matter.kind == kind and is_unexpired(period, log.latest(Milestone { matter, action }), on)
       }
   }
 }
@@ -97,7 +96,7 @@ pub spec fn gives(
         and milestone.matter.kind == kind
         and milestone.action == action
         and history == log.history(milestone)
-        and is_end_of(end, period, log.latest(milestone)?.date)
+        and is_end_of(end, period, log.latest(milestone))
     } else {
       start is :no_matter
         and end is :undetermined
@@ -226,9 +225,11 @@ fn of_schedule(schedule: Schedule, category: Id, filing: Filing, log: EventLog) 
 
       matters.map(matter => {
         milestone = Milestone { matter, action }
-        latest = log.latest(milestone)
         start = Start.milestone(milestone, log.history(milestone))
-        Term { basis: :schedule(schedule, category, start), end: end_of(period, latest?.date) }
+        Term {
+          basis: :schedule(schedule, category, start),
+          end: end_of(period, log.latest(milestone)),
+        }
       })
     }
   }

@@ -79,8 +79,8 @@ fn period_text(trigger: Trigger, period: Period, start: Start, end: End, on: Dat
     :creation(some(date)) => "{period} after creation on {date}{beyond}"
     :creation(none) => "{period} after creation, but no creation date is listed"
     :milestone(milestone, history) => {
-      happened = if history.latest is some(latest) {
-        " on {latest.date} ({event_text(latest, on)}){beyond}"
+      happened = if history.latest.first() is some(first) {
+        " on {first.date} ({history.latest.map(each => event_text(each, on)).join("; ")}){beyond}"
       } else {
         ", which hasn't happened"
       }
