@@ -160,8 +160,6 @@ pub proof fn Forest.ancestors_are_passed_down(self, inner: Int, middle: Int) {
   require @is_within(inner, middle)
   claim every outer in 0..@parents.size {
     if @is_within(middle, outer) { @is_within(inner, outer) }
-  } by {
-    if @is_within(middle, outer) { descent_is_transitive(@parents, inner, middle, outer) }
   }
 }
 

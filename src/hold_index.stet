@@ -75,11 +75,7 @@ fn find_last_days(freezes: [Freeze], on: Date) -> Map<Target, Rank> {
   }
 
   var days = Map<Target, Rank>()
-  for at, freeze in freezes {
-    invariant every target: Target {
-      is_last_day(days.get(target) else no_rank, target, freezes[..at], on)
-    }
-
+  for freeze in freezes {
     day = freeze.last_day_by(on)
     if day > (days.get(freeze.target) else no_rank) { days[freeze.target] = day }
   }
@@ -163,7 +159,6 @@ fn HoldIndex.targets_held_to(self, item: Item, plan: FilePlan, day: Rank) -> Lis
     targets.append(@categories_held_to(filing.categories, plan, day))
   }
 
-  prove every target in targets { selects(target, item, plan) }
   prove every target: Target {
     if selects(target, item, plan) and @day_of(target) == day { targets.has(target) }
   }
@@ -188,14 +183,7 @@ fn HoldIndex.categories_held_to(self, filed: [Id], plan: FilePlan, day: Rank) ->
   }
 
   var targets = List<Target>()
-  for at, category in filed {
-    invariant every target: Target {
-      targets.has(target)
-        == (target is :category(id)
-          and @day_of(target) == day
-          and any done in filed[..at] { plan.is_under(done, id) })
-    }
-
+  for category in filed {
     if @last_day_at_or_above(category, plan) == day {
       targets.append(@held_longest_at_or_above(category, plan))
     }

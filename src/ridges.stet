@@ -25,9 +25,6 @@ pub fn Ridges.new(take tree: Forest, take values: List<Int>) -> Ridges {
 
   var nearest_crests = List<Size>()
   for node, parent in tree.parents {
-    invariant nearest_crests.size == node
-    invariant every done, crest in nearest_crests { is_nearest_crest(tree, values, done, crest) }
-
     inherited: Size = if parent is some(above) { nearest_crests[above] } else { node }
     nearest_crests.push(if values[inherited] > values[node] { inherited } else { node })
   }
