@@ -13,6 +13,19 @@ Destruction can't be undone, so where SPEC.md is silent the program mostly keeps
   corrected or withdrawn, and it then freezes nothing. So a misspelling that a hold shares with an
   uncorrected event isn't refused. Refusing it would also stop the run for a real dispute that has
   no records listed.
+- **Should matters be declared in a list?** They aren't, so a record that spells one another way
+  escapes its hold, and isn't refused. `o'brien` and `o’brien` differ, as do `ann lee` and `annlee`,
+  and the Turkish `IŞIK` and `Işık`. Merging more spellings could let one matter's event release
+  another's records.
+- **May a record go on a trigger from before it was created?** It may. A letter from 2026 about a
+  contract that ended in 2010 "may be destroyed since 2016". The period could run from the later
+  date instead.
+- **Must a withdrawal have the matter and action of the event that it withdraws?** They aren't
+  compared, so a slip in `corrects` withdraws the wrong event and leaves the right one standing.
+- **Should a correction be named if it shortened a schedule that another now outlasts?** It isn't,
+  even if the item would have had to stay without it. Rule 7 could be read as asking for it.
+- **May two ids look alike?** They may, even if they differ only by an invisible character or by how
+  an accent was typed. A box that's listed both ways is two boxes, and one of them may go.
 
 ## Rules that must always hold
 1. A container never goes while anything inside it, however deep, has to stay.
@@ -25,8 +38,11 @@ Destruction can't be undone, so where SPEC.md is silent the program mostly keeps
 7. An explanation names all the schedules, events and holds that decided the outcome, and no others.
 
 ## Other rules
-- Ids are matched exactly. Matters and actions ignore case, spacing and invisible characters, and
-  are printed in lower case. A kind of matter is one word, and a name has no colon.
+- Ids are matched exactly. Matters and actions ignore case, extra spaces and invisible characters,
+  and are printed in lower case. A kind of matter is one word, and a name has no colon.
+- A value that's repeated in a record's list or a hold's counts once.
+- Every row needs as many cells as the heading, and no two columns may share a name, even if they
+  aren't used. A file can't be a link that leads out of its folder.
 - Any mistake in the entries refuses the whole run: a repeated or unknown id, a circle, an item
   inside a record, two corrections of one event, an undated event that withdraws nothing, or a hold
   that has no target or is lifted before it's placed.
@@ -38,7 +54,8 @@ Destruction can't be undone, so where SPEC.md is silent the program mostly keeps
   "still to come".
 - A correction replaces the whole event, including its matter and action. Withdrawing a correction
   doesn't bring back the event that it corrected.
-- An explanation also names a correction that set aside an event which would have counted.
+- With each schedule that it names, an explanation names any correction that set aside an event
+  which would have counted.
 - The inventory and the schedules are taken as they are now, on every date. A record's creation date
   matters only to a schedule that counts from it.
 - "Retained through" gives the end of the schedules, and doesn't promise that no hold will follow.

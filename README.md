@@ -125,8 +125,10 @@ checked on every run, which stops if an entry was missed or is out of place.
 - Reading the CSV files, and standardizing matters.
 - That valid entries are accepted, and that each mistake in NOTES.md is refused for what it is.
 - The order of items and of reasons, and that no reason is repeated.
-- The wording, and the command.
+- The wording, the command and its speed.
 
 The tests compare standings, all that their reasons cite, and refusals with a separate slow model,
 on random offices with and without mistakes. They write random offices as CSV and read them back.
-They also run the built command on 200,000 records, and on trees 100,000 deep.
+They check that the order of the rows changes no standing and no reason, and add the library to
+another project. They also run the built command on 200,000 records and on trees 100,000 deep, and
+check that a long history of holds or events doesn't multiply the time for each item.
