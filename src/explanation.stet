@@ -159,6 +159,11 @@ fn Assessment.frozen_to(self, node: Size, day: Rank) -> List<Size> {
     found = @frozen_above.crests(node).filter(above => above != node).reversed()
   }
 
+  // The items around it are done, which leaves it and its contents. This keeps the proof quick.
+  prove every other, last in @frozen.values {
+    found.has(other) == (other != node and @frozen.tree.is_within(node, other) and last == day)
+  }
+
   if @frozen.highest[node] == day { found.extend(@frozen.summits(node)) }
   found
 }
